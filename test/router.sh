@@ -1,0 +1,84 @@
+#!/bin/sh
+# Tests the C routing program by itself, against answers that are worked out another way.
+set -eu
+. "$(dirname "$0")/helpers.sh"
+build_router
+
+# A tank of 3,600 m2 rises a metre for each m3/s that stays in it for an hour.
+printf '# level storage\n0 0\n\n10 36000\r\n' > tank
+printf '0 0\n10 0\n' > closed
+
+# With no outlet, the level is the volume that has come in.
+printf '3600 4\n0\n2  # the peak\n1\n0\n' > in
+expect_exit 0 ./levelpool tank closed in 1
+expect_all out '0 1.000' '3600 2.000' '7200 3.500' '10800 4.000' 'END 4'
+test ! -s err
+
+# Worked by hand: the weir begins at 2 m, so 2h + (h - 2) = 0 + 6 + 2 gives h = 10/3.
+printf '2 0\n10 8\n' > weir
+printf '3600 3\n0\n6\n0\n' > in
+expect_exit 0 ./levelpool tank weir in 1
+expect_all out '0 1.000' '3600 3.333' '7200 4.444' 'END 3'
+
+# A linear reservoir fills as 5 (1 - exp(-t / 3600)).
+printf '0 0\n10 10\n' > linear
+{ echo 10 1000; yes 5 | head -n 1000; } > in
+expect_exit 0 ./levelpool tank linear in 0
+awk '$1 != "END" { d = $2 - 5 * (1 - exp(-$1 / 3600)); if (d * d > 0.00051 ^ 2) exit 1; n++ }
+     END { if (n != 1000) exit 1 }' out
+
+# A flood above the tables is routed to its end, with a warning.
+printf '3600 2\n30\n30\n' > in
+expect_exit 0 ./levelpool tank closed in 1
+expect_all out '0 1.000' '3600 31.000' 'END 2'
+expect_text err 'rose above a table'
+
+# A step that's too long is warned of, and the reservoir can't be drawn below its bottom.
+printf '36000 2\n0\n0\n' > in
+expect_exit 0 ./levelpool tank linear in 5
+expect_all out '0 5.000' '36000 0.000' 'END 2'
+expect_text err 'the step is too long'
+
+# Levels may be below the datum, and are rounded to the nearest millimetre.
+printf -- '-5 0\n5 36000\n' > low
+printf '3600 2\n0\n0.002\n' > in
+expect_exit 0 ./levelpool low closed in -0.0014
+expect_all out '0 -0.001' '3600 0.000' 'END 2'
+
+# refuses MESSAGE ARGUMENT...
+refuses() {
+  message=$1
+  shift
+  expect_exit 1 ./levelpool "$@"
+  expect_text err "$message"
+  if grep -q END out; then echo "$*: printed END"; exit 1; fi
+}
+
+# A hydrograph that's cut at any byte never gets to END.
+printf '3600 3\n10\n20\n950\n' > whole
+for size in $(seq 0 $(($(wc -c < whole) - 1))); do
+  head -c "$size" whole > in
+  refuses 'levelpool: in:' tank closed in 1
+done
+
+refuses_inflow() { printf "$2" > in; refuses "$1" tank closed in 1; }
+refuses_inflow 'in:3: the flow is negative' '3600 2\n1\n-999\n'
+refuses_inflow 'expected one number' '3600 2\n1\nnan\n'
+refuses_inflow 'expected one number' '3600 2\n1\n1,5\n'
+refuses_inflow 'more flows' '3600 1\n1\n2\n'
+refuses_inflow 'whole seconds' '0 1\n1\n'
+refuses_inflow 'too large to give' '3600 2\n1\n1e300\n'
+refuses_inflow 'too large to route' '3600 2\n1e308\n1e308\n'
+refuses_inflow 'too long' "3600 1\n$(printf '%0300d' 1)\n"
+
+refuses_storage() { printf "$2" > bad; refuses "$1" bad closed whole 1; }
+refuses_storage 'levels have to rise' '5 0\n0 10\n'
+refuses_storage 'storage has to rise' '0 10\n5 10\n'
+refuses_storage 'value falls' '0 10\n5 9\n'
+refuses_storage 'two rows' '0 0\n'
+
+printf '2 1\n10 8\n' > gap
+refuses 'begin with no flow' tank gap whole 1
+refuses 'outside the storage table' tank closed whole 11
+refuses 'missing: No such file' tank closed missing 1
+expect_exit 2 ./levelpool tank closed whole high
