@@ -1,0 +1,129 @@
+// Reads what one run of the router prints: a line such as "3600 102.013" for each time step, and
+// then "END" and the number of levels. It arrives in chunks that can end anywhere, and only a
+// summary is kept, so a run that prints without end can't use up memory.
+must only panic explicitly
+
+// Metres above the datum, exact to the millimetre.
+pub type Level = Decimal(3)
+
+// The router's lines are at most 50 bytes.
+const max_line_bytes = 80
+
+type Line = level(Level) | end(count: Int) | unreadable
+
+fn parse_line(line: [u8]) -> Line {
+  if line.size > max_line_bytes { return :unreadable }
+  text = line.utf8() else return :unreadable
+  (first, some(second)) = text.cut(' ') else return :unreadable
+  if first == "END" { return :end(second.parse_digits(10) else return :unreadable) }
+  if first.is_empty() or not first.bytes.all(byte => byte.is_digit()) { return :unreadable }
+  :level(Level.read(second) else return :unreadable)
+}
+
+// What follows the last line ending. It isn't read, since "102.013" may have been cut to "10".
+pub spec fn unfinished_line(bytes: [u8]) -> [u8] {
+  last = bytes.last() else return []
+  if last == '\n' { [] } else { unfinished_line(bytes[..bytes.size - 1]) + [last] }
+}
+
+spec fn meaning(line: [u8]) -> Line {
+  if line.size > max_line_bytes { :unreadable } else { parse_line(line) }
+}
+
+spec fn whole_lines(bytes: [u8]) -> [Line] {
+  last = bytes.last() else return []
+  before = bytes[..bytes.size - 1]
+  whole_lines(before) + if last == '\n' { [meaning(unfinished_line(before))] } else { [] }
+}
+
+spec fn levels_in(lines: [Line]) -> [Level] {
+  claim result.size <= lines.size
+
+  last = lines.last() else return []
+  levels_in(lines[..lines.size - 1]) + if last is :level(level) { [level] } else { [] }
+}
+
+pub spec fn printed_levels(bytes: [u8]) -> [Level] { levels_in(whole_lines(bytes)) }
+
+pub spec fn is_largest(peak: Level?, levels: [Level]) -> Bool {
+  if peak is some(top) {
+    levels.has(top) and every level in levels { level <= top }
+  } else {
+    levels.size == 0
+  }
+}
+
+spec fn are_all_levels(lines: [Line]) -> Bool { levels_in(lines).size == lines.size }
+
+spec fn are_finished(lines: [Line]) -> Bool {
+  last = lines.last() else return false
+  last is :end(count) and 0 < count == lines.size - 1 and are_all_levels(lines[..lines.size - 1])
+}
+
+// Output is whole if it's one or more levels, then an END line that counts them, and nothing else.
+pub spec fn is_whole(bytes: [u8]) -> Bool {
+  are_finished(whole_lines(bytes)) and unfinished_line(bytes).size == 0
+}
+
+// `truncated` output is right as far as it goes, and `garbled` output has a line that isn't.
+pub type Extent = whole | truncated | garbled
+
+pub type Output {
+  pub readonly printed: ProofOnly<List<u8>> = proof_only([]),
+  pub readonly peak: Level? = none,
+  pub readonly level_count: Size = 0,
+  lines_extent: Extent = :truncated,  // Of the whole lines alone.
+  line: List<u8> = [],                // The unfinished line, or enough to show that it's too long.
+}
+  claim is_largest(@peak, printed_levels(@printed))
+  claim @level_count == printed_levels(@printed).size
+  claim (@lines_extent is :whole) == are_finished(whole_lines(@printed))
+  claim (@lines_extent is :truncated) == are_all_levels(whole_lines(@printed))
+  claim @line.size == min(unfinished_line(@printed).size, max_line_bytes + 1)
+  claim @line.size > max_line_bytes or @line == unfinished_line(@printed)
+
+pub fn Output.new() -> Output {
+  claim result.printed.size == 0
+
+  Output {}
+}
+
+pub fn Output.add(edit self, chunk: [u8]) {
+  claim @printed == old @printed + chunk
+
+  for at, byte in chunk {
+    invariant @printed == old @printed + chunk[..at]
+
+    @add_byte(byte)
+  }
+}
+
+fn Output.add_byte(edit self, byte: u8) {
+  claim @printed == old @printed + [byte]
+
+  @printed = proof_only(@printed + [byte])
+  if byte != '\n' {
+    if @line.size <= max_line_bytes { @line.push(byte) }
+    return
+  }
+
+  line = parse_line(@line)
+  @line.clear()
+  @lines_extent = match line {
+    :level(_) if @lines_extent is :truncated => :truncated
+    :end(count) if @lines_extent is :truncated and 0 < count == @level_count => :whole
+    else => :garbled
+  }
+
+  if line is :level(level) {
+    @level_count += 1
+    @peak = max(@peak else level, level)
+  }
+}
+
+pub fn Output.extent(self) -> Extent {
+  claim (result is :whole) == is_whole(@printed)
+  claim if result is :whole { @peak is not none }
+
+  if @lines_extent is :whole and not @line.is_empty() { :garbled } else { @lines_extent }
+}
