@@ -1,0 +1,107 @@
+// Decides what became of each member, and adds up the spill odds.
+must only panic explicitly
+
+import ./output { Level, Output }
+
+pub type Ending = exited(code: Int) | killed(signal: Int) | timed_out
+
+// A member of the ensemble, once its run is over.
+pub data Member { name: Text, ending: Ending, output: Output }
+
+pub type Exclusion = timed_out | killed(signal: Int) | failed(code: Int) | truncated | garbled
+pub type Outcome = spill | dry | excluded(Exclusion)
+
+pub spec fn is_completed(member: Member) -> Bool {
+  member.ending is :exited(0) and output.is_whole(member.output.printed)
+}
+
+pub spec fn printed_above(member: Member, crest: Level) -> Bool {
+  any level in output.printed_levels(member.output.printed) { level.units > crest.units }
+}
+
+// Returns none if the member completed.
+pub fn Member.exclusion(self) -> Exclusion? {
+  claim (result is none) == is_completed(self)
+
+  match @ending {
+    :timed_out => :timed_out
+    :killed(signal) => :killed(signal)
+    :exited(code) if code != 0 => :failed(code)
+    :exited(_) => match @output.extent() {
+      :whole => none
+      :truncated => :truncated
+      :garbled => :garbled
+    }
+  }
+}
+
+pub fn Member.rose_above(self, crest: Level) -> Bool {
+  claim result == printed_above(self, crest)
+
+  @output.peak is some(peak) and peak > crest
+}
+
+pub fn Member.outcome(self, crest: Level) -> Outcome {
+  claim (result is :excluded(_)) == not is_completed(self)
+  claim (result is :spill) == (is_completed(self) and printed_above(self, crest))
+
+  // The harm would be a false all-clear: calling a member dry without having seen all of its flood.
+  claim if result is :dry {
+    @ending is :exited(_)
+      and @output.printed.last() == '\n'
+      and output.printed_levels(@output.printed).size > 0
+      and every level in output.printed_levels(@output.printed) { level <= crest }
+  }
+
+  if @exclusion() is some(reason) { return :excluded(reason) }
+  if @rose_above(crest) { :spill } else { :dry }
+}
+
+pub data Tally { spilling: Size, completed: Size, excluded: Size } where spilling <= completed
+
+pub fn tally(members: [Member], crest: Level) -> Tally {
+  claim result.completed == members.count(member => is_completed(member))
+  claim result.spilling
+    == members.count(member => is_completed(member) and printed_above(member, crest))
+  claim result.completed + result.excluded == members.size
+
+  var spilling = 0, dry = 0, excluded = 0
+  for at, member in members {
+    // The proof is slow to find without this.
+    invariant spilling + dry == members[..at].count(seen => is_completed(seen))
+
+    match member.outcome(crest) {
+      :spill => spilling += 1
+      :dry => dry += 1
+      :excluded(_) => excluded += 1
+    }
+  }
+
+  Tally { spilling, completed: spilling + dry, excluded }
+}
+
+pub type Percent = Decimal(1)
+
+// `tiny` and `almost_certain` are odds that would round to 0.0% and 100.0%, but aren't exactly so.
+pub type Odds = unknown | tiny | percent(Percent) | almost_certain
+
+pub fn Tally.odds(self) -> Odds {
+  claim (result is :unknown) == (@completed == 0)
+  claim if result is :percent(percent) {
+    2 * (percent.units * @completed - 1000 * @spilling).abs() <= @completed
+  }
+
+  claim if result is :tiny { 0 < 2000 * @spilling < @completed }
+  claim if result is :almost_certain { 0 < 2000 * (@completed - @spilling) <= @completed }
+
+  // Rounding never hides a spill, or a dry member.
+  claim if result is :percent(percent) {
+    (percent == 0) == (@spilling == 0) and (percent == 100) == (@spilling == @completed)
+  }
+
+  if @completed == 0 { return :unknown }
+  tenths = @spilling.mul_div(1000, @completed, :half_up) else panic("a share is at most 1000")
+  if tenths == 0 and @spilling > 0 { return :tiny }
+  if tenths == 1000 and @spilling < @completed { return :almost_certain }
+  :percent(Percent.units(tenths))
+}

@@ -1,0 +1,43 @@
+fn member(printed: Str, ending: Ending = :exited(0)) -> Member {
+  var read = Output.new()
+  read.add(printed)
+  Member { name: "m", ending, output: read }
+}
+
+const crest: Level = 105
+const low = "0 104.000\nEND 1\n"
+const high = "0 104.000\n60 105.001\n120 104.000\nEND 3\n"
+
+test "a millimetre above the crest spills, and a peak at the crest doesn't" {
+  expect member(high).outcome(crest) == :spill
+  expect member("0 105.000\nEND 1\n").outcome(crest) == :dry
+  expect member("0 104.999\nEND 1\n").outcome(crest) == :dry
+}
+
+test "output that stops partway is excluded, even if it had passed the crest" {
+  expect member(high[..each(0..high.size)]).outcome(crest) == :excluded(:truncated)
+}
+
+test "whole output is excluded unless the run then ended well" {
+  printed = each(low, high)
+  expect member(printed, :timed_out).outcome(crest) == :excluded(:timed_out)
+  expect member(printed, :killed(11)).outcome(crest) == :excluded(:killed(11))
+  expect member(printed, :exited(1)).outcome(crest) == :excluded(:failed(1))
+}
+
+test "excluded members are on neither side of the odds" {
+  members = [member(high), member(low), member(low), member(""), member(high, :timed_out)]
+  expect tally(members, crest) == Tally { spilling: 1, completed: 3, excluded: 2 }
+}
+
+fn odds_of(spilling: Size, completed: Size) -> Odds {
+  Tally { spilling, completed, excluded: 7 }.odds()
+}
+
+expect odds_of(0, 0) == :unknown
+expect odds_of(0, 5) == :percent(0)
+expect odds_of(2, 3) == :percent(66.7)
+expect odds_of(5, 5) == :percent(100)
+expect odds_of(1, 2000) == :percent(0.1)
+expect odds_of(1, 2001) == :tiny
+expect odds_of(1999, 2000) == :almost_certain
