@@ -1,8 +1,4 @@
-fn member(printed: Str, ending: Ending = :exited(0)) -> Member {
-  var read = Output.new()
-  read.add(printed)
-  Member { name: "m", ending, output: read }
-}
+import ./helpers { member }
 
 const crest: Level = 105
 const low = "0 104.000\nEND 1\n"
