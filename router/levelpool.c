@@ -1,5 +1,5 @@
 /*
- * levelpool STORAGE OUTFLOW INFLOW START_LEVEL
+ * levelpool [--] STORAGE OUTFLOW INFLOW START_LEVEL
  *
  * Routes an inflow hydrograph through a reservoir by the level-pool (storage indication) method.
  * Over a step of dt seconds, with inflow I, outflow O and storage S, continuity gives
@@ -15,6 +15,7 @@
 #include <math.h>
 #include <stdio.h>
 #include <stdlib.h>
+#include <string.h>
 
 #define MAX_LINE 256   /* not counting a comment */
 #define MAX_EXACT 1e15 /* a double holds every whole number up to here */
@@ -238,8 +239,12 @@ int main(int argc, char **argv)
     struct reservoir r;
     double start, bottom;
 
+    if (argc > 1 && strcmp(argv[1], "--") == 0) {
+        argc--;
+        argv++;
+    }
     if (argc != 5 || !parse_numbers(argv[4], &start, 1)) {
-        fputs("usage: levelpool STORAGE OUTFLOW INFLOW START_LEVEL\n", stderr);
+        fputs("usage: levelpool [--] STORAGE OUTFLOW INFLOW START_LEVEL\n", stderr);
         return 2;
     }
     r.storage = read_table(argv[1], 0);

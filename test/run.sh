@@ -1,15 +1,41 @@
 #!/bin/sh
-# Tests the output and exit codes of the built program, $PROGRAM. It runs in an empty folder.
+# Runs the built program, $PROGRAM, with the real router on the example ensemble.
 set -eu
 . "$(dirname "$0")/helpers.sh"
+build_router
+cp -R "$project/example/." .
 
-printf 'a\nb\n' > in
-printf 'a\nb\n' > expected
-expect_exit 0 "$PROGRAM" in
-diff expected out
+forecast() {
+  "$PROGRAM" --router ./levelpool --storage storage.txt --outflow outflow.txt \
+    --start-level 102 --crest 105 "$@"
+}
 
-expect_exit 2 "$PROGRAM" missing
-expect_text err 'no such file or folder'
+expect_exit 0 forecast members
+expect_text out 'Spill odds: 80.0% (4 of 5 completed members)'
+expect_text out 'Excluded: 0 of 5 members'
 
-expect_exit 0 "$PROGRAM" --help
-expect_text out usage
+# Each peak is the largest level that the router prints when it's run by hand.
+for member in $(ls members); do
+  peak=$(./levelpool storage.txt outflow.txt "members/$member" 102 |
+    grep -v END | cut -d ' ' -f 2 | sort -n | tail -n 1)
+  expect_text out "$member   $peak  "
+done
+
+# The wettest hydrograph is cut off before its flood, so it mustn't pass for a dry one.
+head -n 5 members/m5.txt > members/m6.txt
+expect_exit 1 forecast members
+expect_text out 'excluded: failed with exit code 1'
+expect_text out 'Spill odds: 80.0% (4 of 5 completed members)'
+expect_text out 'Excluded: 1 of 6 members'
+
+# A member may have any name, or be a link to a file elsewhere.
+mkdir odd
+cp members/m1.txt 'odd/-a b; $c'
+cp members/m1.txt "odd/$(printf 'caf\351')"
+ln -s ../members/m5.txt odd/link
+expect_exit 0 forecast odd
+expect_text out '(1 of 3 completed members)'
+
+rm levelpool
+expect_exit 2 forecast members
+expect_text err "can't run ./levelpool"

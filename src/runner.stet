@@ -1,0 +1,85 @@
+// Runs the router once for each member, several at a time, from one loop that owns all the runs.
+import children { Children }
+import cli
+import exec { any_argument }
+import tasks
+import ./odds { Ending, Member }
+import ./output { Level, Output }
+
+pub type Jobs = Int where it >= 1
+pub type Timeout = Duration where it > 0s
+
+pub data Plan {
+  router: cli.Setting,
+  storage: Path,
+  outflow: Path,
+  start_level: Level,
+  folder: Path,  // It holds each member's hydrograph.
+  jobs: Jobs,
+  timeout: Timeout,
+}
+
+// The router couldn't be run. That's no fault of a member's, so it doesn't exclude one.
+pub data CannotRun { reason: LogLine }
+
+type Run { name: Text, output: Output, ending: Ending? = none }
+
+// Returns the members in the order of `names`. If it fails, the runs in progress are killed.
+pub fn run_all(plan: Plan, names: [Text]) -> List<Member> {
+  var runs = names.map(name => Run { name, output: Output.new() })
+  var routers = Children<Size>.new(max_queued_bytes: 0)  // The keys are positions in `runs`.
+  var started = 0, ended = 0
+  while ended < runs.size {
+    if started < runs.size and started - ended < plan.jobs {
+      start(edit routers, started, plan, runs[started].name)
+      started += 1
+
+      // Look at the others between starts, or they'd spend their timeouts blocked on full pipes.
+      tasks.limit_waits(0s, () => routers.wait())
+    } else {
+      routers.wait()
+    }
+
+    while routers.next() is some(event) {
+      match event {
+        :output(at, chunk) => runs[at].output.add(chunk)
+        :error(_, _) | :writable(_) => {}
+        :exited(at, result) => {
+          runs[at].ending = ending_of(result.status)
+          ended += 1
+        }
+      }
+    }
+  }
+
+  runs.map(run => Member {
+    name: run.name,
+    ending: run.ending else panic("each run ends once"),
+    output: run.output,
+  })
+}
+
+fn start(edit routers: Children<Size>, key: Size, plan: Plan, name: Str) {
+  inflow: Path = "{plan.folder}/{name}"
+
+  // Without the `--`, a starting level below the datum would be refused as an option.
+  command: Command = "{plan.router.setting()} -- {any_argument(plan.storage)} {any_argument(plan.outflow)} {any_argument(inflow)} {plan.start_level}"
+
+  // The router may be wrapped in a script, and killing a tree kills all that the script started.
+  options = exec.Start { output: :pipe, group: :tree(0s) }
+  if not routers.add(key, exec.start(command, options), plan.timeout) {
+    panic("each member is started once")
+  }
+}
+
+fn ending_of(status: exec.ExitStatus) -> Ending {
+  match status {
+    :exited(code) => :exited(code)
+    :killed(signal) => :killed(signal)
+    :timed_out => :timed_out
+    :not_runnable => fail CannotRun { reason: "it isn't a program" }
+    :needs_terminal => fail CannotRun { reason: "it needs a terminal" }
+    :failed(cause) => fail CannotRun { reason: "{cause}" }
+    :too_large | :canceled => panic("output has no limit, and only its timeout stops a run")
+  }
+}
