@@ -108,3 +108,28 @@ test "a wrong option runs nothing" {
     expect result.exit_code == 2 and result.stdout == "" and Exec.calls.is_empty()
   })
 }
+
+test "the log says how each member ended, as it ends" {
+  with_tool(() => {
+    add_member("a", prints(low, 1h))
+    add_member("b", prints(low, 1s))
+    add_member("c", prints("0 100.000\n60 10", 2s))
+    add_member("d", Script { steps: [:sleep(3s), :stderr("no\nflows\n")], code: 1 })
+    add_member("e", Script { steps: [:sleep(4s), :stderr("extended\n"), :stdout(high)] })
+    expect run_command("{arguments} --jobs 5").stderr.lines() == [
+      `info: completed member="b" levels=2`,
+      `warn: truncated output member="c" levels=1`,
+      `warn: failed with exit code 1 member="d" levels=0 router="no\x0aflows"`,
+      `warn: completed member="e" levels=2 router="extended"`,
+      `warn: timed out member="a" levels=0`,
+    ]
+  })
+}
+
+test "only the end of a long message is logged" {
+  with_tool(() => {
+    add_member("a", Script { steps: [:stderr("x".repeat(200_000) + " last words")], code: 1 })
+    log = run_command(arguments).stderr
+    expect log.contains("last words") and log.size < 1100
+  })
+}

@@ -2,9 +2,11 @@
 import children { Children }
 import cli
 import exec { any_argument }
+import logging
 import tasks
 import ./odds { Ending, Member }
 import ./output { Level, Output }
+import ./report
 
 pub type Jobs = Int where it >= 1
 pub type Timeout = Duration where it > 0s
@@ -22,7 +24,21 @@ pub data Plan {
 // The router couldn't be run. That's no fault of a member's, so it doesn't exclude one.
 pub data CannotRun { reason: LogLine }
 
-type Run { name: Text, output: Output, ending: Ending? = none }
+// How much of the end of a run's standard error is kept for the log.
+const max_message_bytes = 1000
+
+type Run { name: Text, output: Output, message: List<u8> = [], ending: Ending? = none }
+
+fn Run.add_message(edit self, chunk: [u8]) {
+  @message.extend(chunk)
+  if @message.size > max_message_bytes {
+    @message.remove_range(0, @message.size - max_message_bytes)
+  }
+}
+
+fn Run.member(self) -> Member {
+  Member { name: @name, ending: @ending else panic("the run has ended"), output: @output }
+}
 
 // Returns the members in the order of `names`. If it fails, the runs in progress are killed.
 pub fn run_all(plan: Plan, names: [Text]) -> List<Member> {
@@ -43,20 +59,18 @@ pub fn run_all(plan: Plan, names: [Text]) -> List<Member> {
     while routers.next() is some(event) {
       match event {
         :output(at, chunk) => runs[at].output.add(chunk)
-        :error(_, _) | :writable(_) => {}
+        :error(at, chunk) => runs[at].add_message(chunk)
+        :writable(_) => {}
         :exited(at, result) => {
           runs[at].ending = ending_of(result.status)
           ended += 1
+          log(runs[at].member(), runs[at].message.utf8_lossy().trim())
         }
       }
     }
   }
 
-  runs.map(run => Member {
-    name: run.name,
-    ending: run.ending else panic("each run ends once"),
-    output: run.output,
-  })
+  runs.map(run => run.member())
 }
 
 fn start(edit routers: Children<Size>, key: Size, plan: Plan, name: Str) {
@@ -66,7 +80,7 @@ fn start(edit routers: Children<Size>, key: Size, plan: Plan, name: Str) {
   command: Command = "{plan.router.setting()} -- {any_argument(plan.storage)} {any_argument(plan.outflow)} {any_argument(inflow)} {plan.start_level}"
 
   // The router may be wrapped in a script, and killing a tree kills all that the script started.
-  options = exec.Start { output: :pipe, group: :tree(0s) }
+  options = exec.Start { output: :pipe, error: :pipe, group: :tree(0s) }
   if not routers.add(key, exec.start(command, options), plan.timeout) {
     panic("each member is started once")
   }
@@ -81,5 +95,19 @@ fn ending_of(status: exec.ExitStatus) -> Ending {
     :needs_terminal => fail CannotRun { reason: "it needs a terminal" }
     :failed(cause) => fail CannotRun { reason: "{cause}" }
     :too_large | :canceled => panic("output has no limit, and only its timeout stops a run")
+  }
+}
+
+// A member that completed is still a warning if the router had something to say about it.
+fn log(member: Member, message: Str) {
+  var fields: List<(LogLine, LogLine)> = [
+    ("member", "{member.name}"),
+    ("levels", "{member.output.level_count}"),
+  ]
+  if not message.is_empty() { fields.push(("router", "{message}")) }
+  if member.exclusion() is some(reason) {
+    logging.warn(report.explain(reason), fields)
+  } else {
+    logging.log(if message.is_empty() { :info } else { :warn }, "completed", fields)
   }
 }
