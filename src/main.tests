@@ -133,3 +133,58 @@ test "only the end of a long message is logged" {
     expect log.contains("last words") and log.size < 1100
   })
 }
+
+type Offset = Int where -3 <= it <= 1  // Millimetres from the crest.
+type Fate = finishes | hangs | fails_at_end | stops_early(u8)
+data Drawn { first: Offset, rest: List<Offset>, fate: Fate, seconds: u8 }
+type Ensemble = List<Drawn> where 1 <= it.size <= 8
+
+fn metres(offset: Int) -> Text {
+  "{(105_000 + offset) / 1000}.{((105_000 + offset) % 1000).zero_pad(3)}"
+}
+
+// The model works from the drawn numbers, and calls nothing of the program's.
+test "the report matches a model, for runs that overlap in any way" (ensemble: Ensemble, jobs: u8) {
+  with_tool(() => {
+    var rows = List<Text>(), spilling = 0, completed = 0
+    for n, drawn in ensemble {
+      offsets = [drawn.first] + drawn.rest
+      var text = ""
+      for step, offset in offsets { text.add("{step} {metres(offset)}\n") }
+      text.add("END {offsets.size}\n")
+      if drawn.fate is :stops_early(at) { text.truncate(Int(at) % text.size) }
+
+      // Half comes at once and half later, so that the runs' chunks are interleaved.
+      half = text.size / 2
+      var steps: List<ScriptStep> = [
+        :stdout(text[..half]),
+        :sleep(1s * Int(drawn.seconds)),
+        :stdout(text[half..]),
+      ]
+      if drawn.fate is :hangs { steps.push(:sleep(1h)) }
+      add_member("m{n}", Script { steps, code: if drawn.fate is :fails_at_end { 1 } else { 0 } })
+
+      peak = offsets.first_items(text.count("\n")).max()
+      spills = peak is some(top) and top > 0
+      warning = if spills { ", already above the crest" } else { "" }
+      outcome = match drawn.fate {
+        :finishes => if spills { "spill" } else { "dry" }
+        :hangs => "excluded: timed out{warning}"
+        :fails_at_end => "excluded: failed with exit code 1{warning}"
+        :stops_early(_) => "excluded: truncated output{warning}"
+      }
+
+      rows.push("m{n} {peak.map(top => metres(top)) else "-"} {outcome}")
+      if drawn.fate is :finishes { completed += 1 }
+      if drawn.fate is :finishes and spills { spilling += 1 }
+    }
+
+    result = run_command("{arguments} --timeout 5m --jobs {jobs % 8 + 1}")
+    lines = result.stdout.lines()
+    expect lines[1..lines.size - 4].map(line => line.words().list().join(" ")) == rows
+    expect result.stdout.contains("({spilling} of {completed} completed")
+    expect result.stdout.contains("Excluded: {ensemble.size - completed} of {ensemble.size} ")
+    expect result.exit_code == if completed == ensemble.size { 0 } else { 1 }
+    expect Exec.calls.size == ensemble.size
+  })
+}
