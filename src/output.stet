@@ -20,6 +20,13 @@ fn parse_line(line: [u8]) -> Line {
   :level(Level.read(second) else return :unreadable)
 }
 
+// A line in the router's form is read as the level that was printed.
+pub proof fn level_is_read_exactly(line: Str, seconds: Str, level: Level) {
+  require seconds.size > 0 and every byte in seconds.bytes { '0' <= byte <= '9' }
+  require line == "{seconds} {level}" and line.size <= 80
+  claim parse_line(line.bytes) == :level(level)
+}
+
 // What follows the last line ending. It isn't read, since "102.013" may have been cut to "10".
 pub spec fn unfinished_line(bytes: [u8]) -> [u8] {
   last = bytes.last() else return []

@@ -42,6 +42,12 @@ fn Run.member(self) -> Member {
 
 // Returns the members in the order of `names`. If it fails, the runs in progress are killed.
 pub fn run_all(plan: Plan, names: [Text]) -> List<Member> {
+  claim if succeeds {
+    result.size == names.size and every i in 0..names.size { result[i].name == names[i] }
+  }
+
+  claim before Children.add(timeout: limit) { limit == plan.timeout }
+
   var runs = names.map(name => Run { name, output: Output.new() })
   var routers = Children<Size>.new(max_queued_bytes: 0)  // The keys are positions in `runs`.
   var started = 0, ended = 0
