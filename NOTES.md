@@ -11,3 +11,16 @@
 4. Each member's peak is the largest level that its run printed.
 5. Every member is run once, and is in the report once, with its own run's result.
 6. A run that overstays its timeout is killed, and doesn't hold up the others.
+
+## Other rules
+- A run that prints all of its output, and then fails or overstays its timeout, is excluded too.
+- A run's timeout counts from its own start. The run is then killed at once, with any processes that it started.
+- A level on a line that was cut off doesn't count toward the peak. A member that printed no level has "-" for its peak.
+- An output line of over 80 bytes, or a level with a fraction of a millimetre, is garbled. A crest or a starting level with such a fraction is refused.
+- If no member completed, the odds are "unknown". Odds that would round to 0% or 100%, and aren't exactly that, are "under 0.1%" or "over 99.9%".
+- Members are reported in the byte order of their names, and logged as they end. The log keeps the last 1,000 bytes of a run's errors.
+- If the router can't be started, even for one member, or the folder has no members, there's no report. Stopping the command kills its runs, and gives no report either.
+- The router rounds each level to the nearest millimetre for printing, and carries on from the unrounded one.
+- The router refuses a negative flow, a hydrograph with more or fewer flows than it declares, a starting level outside the storage table, and a line of over 255 bytes before its comment.
+- An outflow table that begins above the storage table has to begin with no flow. The level never falls below the storage table's first row.
+- The router warns if a step is over twice the reservoir's response time, since levels may then overshoot. The member still completes.
