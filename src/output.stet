@@ -98,11 +98,7 @@ pub fn Output.new() -> Output {
 pub fn Output.add(edit self, chunk: [u8]) {
   claim @printed == old @printed + chunk
 
-  for at, byte in chunk {
-    invariant @printed == old @printed + chunk[..at]
-
-    @add_byte(byte)
-  }
+  for byte in chunk { @add_byte(byte) }
 }
 
 fn Output.add_byte(edit self, byte: u8) {
