@@ -14,6 +14,9 @@ expect_exit 0 forecast members
 expect_text out 'Spill odds: 80.0% (4 of 5 completed members)'
 expect_text out 'Excluded: 0 of 5 members'
 
+# That's the whole report that README.md shows. model.sh checks the levels behind it.
+sed -n '/^    member  peak/,/^    Excluded:/{s/^    //;p;}' "$project/README.md" | diff - out
+
 # Each peak is the largest level that the router prints when it's run by hand.
 for member in $(ls members); do
   peak=$(./levelpool storage.txt outflow.txt "members/$member" 102 |

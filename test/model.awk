@@ -1,0 +1,50 @@
+# awk -f model.awk -v start=LEVEL STORAGE OUTFLOW INFLOW
+#
+# A plain version of the router, which prints "SECONDS LEVEL" without rounding. It shares no method
+# with the C: it scans a table from the bottom, and solves each step exactly, with no bisection.
+{ sub(/#.*/, "") }
+FNR == 1 { file++ }
+NF == 0 { next }
+file < 3 { n = ++rows[file]; level[file, n] = $1 + 0; value[file, n] = $2 + 0; next }
+!step { step = $1; next }
+{ flow[++flows] = $1 }
+
+function look_up(table, h,   n, share) {
+  if (h <= level[table, 1]) return value[table, 1]
+  for (n = 2; n < rows[table] && level[table, n] < h; n++) {}
+  share = (h - level[table, n - 1]) / (level[table, n] - level[table, n - 1])
+  return (1 - share) * value[table, n - 1] + share * value[table, n]
+}
+
+# The water that's unaccounted for, in m3, if a step in which `volume` came in goes from one level
+# to the other. It falls as `to` rises.
+function surplus(volume, from, to) {
+  return volume - step * (look_up(2, from) + look_up(2, to)) / 2 - look_up(1, to) + look_up(1, from)
+}
+
+# The lowest level above h that either table has a row for, or "" if there's none.
+function row_above(h,   table, n, best) {
+  best = ""
+  for (table = 1; table <= 2; table++)
+    for (n = 1; n <= rows[table]; n++)
+      if (level[table, n] > h && (best == "" || level[table, n] < best)) best = level[table, n]
+  return best
+}
+
+# The surplus is a straight line between two rows, and above the last one.
+function next_level(volume, from,   low, high, at_low) {
+  low = level[1, 1]
+  if (surplus(volume, from, low) <= 0) return low
+  while ((high = row_above(low)) != "" && surplus(volume, from, high) > 0) low = high
+  if (high == "") high = low + 1
+  at_low = surplus(volume, from, low)
+  return low + (high - low) * at_low / (at_low - surplus(volume, from, high))
+}
+
+END {
+  h = start + 0
+  for (i = 1; i <= flows; i++) {
+    if (i > 1) h = next_level(step * (flow[i - 1] + flow[i]) / 2, h)
+    printf "%d %.9f\n", (i - 1) * step, h
+  }
+}
