@@ -23,4 +23,4 @@
 - The router rounds each level to the nearest millimetre for printing, and carries on from the unrounded one.
 - The router refuses a negative flow, a hydrograph with more or fewer flows than it declares, a starting level outside the storage table, and a line of over 255 bytes before its comment.
 - An outflow table that begins above the storage table has to begin with no flow. The level never falls below the storage table's first row.
-- The router warns if a step is over twice the reservoir's response time, since levels may then overshoot. The member still completes.
+- The router warns if a step is over twice the reservoir's response time and moves the level by a millimetre or more, since levels may then overshoot. The member still completes.

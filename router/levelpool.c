@@ -175,12 +175,13 @@ static double level_for(const struct reservoir *r, double target)
     }
 }
 
-/* The method overshoots where a step is more than twice the reservoir's response time, dS/dO. */
+/* The method overshoots where a step is more than twice the reservoir's response time, dS/dO.
+ * The margin keeps rounding errors from deciding a step that's exactly twice that. */
 static int may_overshoot(const struct reservoir *r, double from, double to)
 {
     double stored = fabs(value_at(r->storage, to) - value_at(r->storage, from));
     double released = fabs(value_at(r->outflow, to) - value_at(r->outflow, from));
-    return fabs(to - from) >= 0.001 && released * r->step > 2 * stored;
+    return fabs(to - from) >= 0.001 && released * r->step > 2 * stored * (1 + 1e-9);
 }
 
 static void print_level(double seconds, double level)

@@ -33,6 +33,48 @@ expect_exit 0 ./levelpool tank closed in 1
 expect_all out '0 1.000' '3600 31.000' 'END 2'
 expect_text err 'rose above a table'
 
+above='levelpool: warning: the level rose above a table, which was extended'
+too_long='levelpool: warning: the step is too long, so levels may overshoot'
+
+# One table that's too short is enough for that warning. A level at its top isn't above it.
+printf '0 0\n40 144000\n' > tall_tank
+printf '0 0\n40 0\n' > tall_closed
+printf '3600 2\n9.001\n9.001\n' > in
+expect_exit 0 ./levelpool tank tall_closed in 1
+expect_all err "$above"
+expect_exit 0 ./levelpool tall_tank closed in 1
+expect_all err "$above"
+expect_exit 0 ./levelpool tall_tank tall_closed in 1
+test ! -s err
+printf '3600 1\n0\n' > in
+expect_exit 0 ./levelpool tank closed in 10
+test ! -s err
+
+# It's the peak that counts, even if the flood has gone down by the end.
+printf '3600 4\n0\n24\n0\n0\n' > in
+expect_exit 0 ./levelpool tank linear in 0
+expect_all out '0 0.000' '3600 8.000' '7200 10.667' '10800 3.556' 'END 4'
+expect_all err "$above"
+
+# The linear reservoir's response time is 3,600 s, so a step of over 7,200 s is too long, whether
+# the level rises or falls, and even if it has settled by the last step.
+for start in 1 9; do
+  for step in 7199 7200; do
+    printf '%d 4\n5\n5\n5\n5\n' "$step" > in
+    expect_exit 0 ./levelpool tank linear in "$start"
+    test ! -s err
+  done
+  printf '7201 4\n5\n5\n5\n5\n' > in
+  expect_exit 0 ./levelpool tank linear in "$start"
+  expect_all err "$too_long"
+done
+
+# A level that moves by less than a millimetre can't be seen to overshoot.
+expect_exit 0 ./levelpool tank linear in 5.0009
+test ! -s err
+expect_exit 0 ./levelpool tank linear in 5.0011
+expect_all err "$too_long"
+
 # A step that's too long is warned of, and the reservoir can't be drawn below its bottom.
 printf '36000 2\n0\n0\n' > in
 expect_exit 0 ./levelpool tank linear in 5
@@ -44,6 +86,11 @@ printf -- '-5 0\n5 36000\n' > low
 printf '3600 2\n0\n0.002\n' > in
 expect_exit 0 ./levelpool low closed in -0.0014
 expect_all out '0 -0.001' '3600 0.000' 'END 2'
+
+# The longest line is 255 bytes, and its comment doesn't count.
+printf '3600 2\n1\n%0255d#%0300d\n' 1 0 > in
+expect_exit 0 ./levelpool tank closed in 1
+expect_all out '0 1.000' '3600 2.000' 'END 2'
 
 # refuses MESSAGE ARGUMENT...
 refuses() {
@@ -63,22 +110,54 @@ done
 
 refuses_inflow() { printf "$2" > in; refuses "$1" tank closed in 1; }
 refuses_inflow 'in:3: the flow is negative' '3600 2\n1\n-999\n'
+refuses_inflow 'the flow is negative' '3600 2\n-0.001\n1\n'
+refuses_inflow 'expected one number' '3600 2\n1\n1 5\n'
 refuses_inflow 'expected one number' '3600 2\n1\nnan\n'
 refuses_inflow 'expected one number' '3600 2\n1\n1,5\n'
 refuses_inflow 'more flows' '3600 1\n1\n2\n'
+refuses_inflow 'in:3: the last line has no line ending' '3600 2\n1\n9'
+refuses_inflow 'fewer flows' '3600 3\n1\n2\n'
 refuses_inflow 'whole seconds' '0 1\n1\n'
+refuses_inflow 'whole seconds' '1.5 1\n1\n'
+refuses_inflow 'whole seconds' '1e16 1\n1\n'
+refuses_inflow 'the number of flows' '3600 0\n1\n'
+refuses_inflow 'the number of flows' '3600 1.5\n1\n1\n'
+refuses_inflow "isn't text" '3600 2\n1\n9\00050\n'
 refuses_inflow 'too large to give' '3600 2\n1\n1e300\n'
 refuses_inflow 'too large to route' '3600 2\n1e308\n1e308\n'
 refuses_inflow 'too long' "3600 1\n$(printf '%0300d' 1)\n"
+refuses_inflow 'too long' "3600 1\n$(printf '%0256d' 1)\n"
 
 refuses_storage() { printf "$2" > bad; refuses "$1" bad closed whole 1; }
 refuses_storage 'levels have to rise' '5 0\n0 10\n'
 refuses_storage 'storage has to rise' '0 10\n5 10\n'
 refuses_storage 'value falls' '0 10\n5 9\n'
 refuses_storage 'two rows' '0 0\n'
+refuses_storage 'levels have to rise' '0 0\n5 10\n5 20\n'
+refuses_storage 'bad:1: the value is negative' '0 -0.001\n5 10\n'
+refuses_storage 'expected two numbers' '0 0\n5\n'
+refuses_storage 'expected two numbers' '0 0\n5 inf\n'
+refuses_storage 'expected two numbers' ' -inf 0\n5 10\n'
+refuses_storage 'expected two numbers' '0 0\n5+10\n'
+
+refuses_outflow() { printf "$2" > bad; refuses "$1" tank bad whole 1; }
+refuses_outflow 'bad:1: the value is negative' '0 -0.001\n5 10\n'
+refuses_outflow 'value falls' '0 0\n5 10\n6 9\n'
 
 printf '2 1\n10 8\n' > gap
 refuses 'begin with no flow' tank gap whole 1
 refuses 'outside the storage table' tank closed whole 11
+refuses 'outside the storage table' tank closed whole 10.001
+refuses 'outside the storage table' tank closed whole -0.001
+refuses "can't be read" tank closed . 1
 refuses 'missing: No such file' tank closed missing 1
 expect_exit 2 ./levelpool tank closed whole high
+expect_exit 2 ./levelpool tank closed whole
+expect_exit 2 ./levelpool
+
+# Output that's lost is a failure, whether it's short or fills many buffers.
+{ echo 1 5000; yes 0 | head -n 5000; } > long
+for hydrograph in whole long; do
+  expect_exit 1 sh -c "./levelpool tank closed $hydrograph 1 >&-"
+  expect_text err "the output couldn't be written"
+done
