@@ -19,6 +19,7 @@
 - An output line of over 80 bytes, or a level with a fraction of a millimetre, is garbled. A crest or a starting level with such a fraction is refused.
 - If no member completed, the odds are "unknown". Odds that would round to 0% or 100%, and aren't exactly that, are "under 0.1%" or "over 99.9%".
 - Members are reported in the byte order of their names, and logged as they end. The log keeps the last 1,000 bytes of a run's errors.
+- If nobody is reading the log, as under a pager, the runs carry on. The waiting lines are written when a later member ends, and all of them come before the report.
 - If the router can't be started, even for one member, or the folder has no members, there's no report. Stopping the command kills its runs, and gives no report either.
 - The router rounds each level to the nearest millimetre for printing, and carries on from the unrounded one.
 - The router refuses a negative flow, a hydrograph with more or fewer flows than it declares, a starting level outside the storage table, and a line of over 255 bytes before its comment.

@@ -2,6 +2,7 @@
 import cli
 import cores
 import io
+import ./backlog { Backlog }
 import ./output { Level }
 import ./report
 import ./runner { Jobs, Timeout }
@@ -46,7 +47,13 @@ fn run(options: Options) -> u8 {
     timeout: options.timeout,
   }
 
-  members = runner.run_all(plan, names)
+  var log = Backlog.new()
+  members = with Log = edit log { runner.run_all(plan, names) } catch e {
+    log.finish()
+    fail e
+  }
+
+  log.finish()
   io.write_stdout(report.text(members, options.crest))
   if members.all(member => member.exclusion() is none) { 0 } else { some_excluded }
 }

@@ -54,3 +54,29 @@ kill -TERM $running
 wait $running || test $? = 143
 wait_for is_gone sleeper
 test ! -s out
+
+# While nobody reads the log, as under a pager, members still run and a stuck one is still killed.
+# These members' lines would fill a pipe twice, and none of them is lost.
+rm sleeper
+mkdir chatty
+for n in $(seq 130); do echo 'printf %01000d 7 >&2; echo 0 1.000; echo END 1' > "chatty/$n"; done
+cp members/stuck chatty
+"$PROGRAM" $options --jobs 4 --timeout 3s chatty 2>&1 > out | {
+  wait_for test -s sleeper
+  wait_for is_gone sleeper
+  cat > err
+}
+expect_text out '(0 of 130 completed members)'
+{
+  for n in $(seq 130); do printf 'warn: completed member="%d" levels=1 router="%01000d"\n' "$n" 7; done
+  echo 'warn: timed out member="stuck" levels=1'
+} | sort > expected
+sort err | diff expected -
+
+# The log and the report can share a file, and a report that's lost is a failure.
+rm one/stuck
+cp members/spills one
+"$PROGRAM" $options one > both 2>&1
+head -n 2 both > out
+expect_all out 'info: completed member="spills" levels=1' 'member  peak (m)  outcome'
+expect_exit 2 sh -c '"$@" > /dev/full' sh "$PROGRAM" $options one
