@@ -44,6 +44,14 @@ test "each member is run once, and reported in order of name, whichever ends fir
   })
 }
 
+test "names are in byte order, and not by number or regardless of case" {
+  with_tool(() => {
+    for name in ["m9", "a", "m10", "Z"] { add_member(name, prints(low)) }
+    rows = run_command(arguments).stdout.lines()
+    expect rows[1..5].map(row => row.cut(' ').0) == ["Z", "a", "m10", "m9"]
+  })
+}
+
 test "a run is killed at its timeout, which counts from its own start" {
   with_tool(() => {
     add_member("a", Script { steps: [:stdout("0 101.000\n"), :sleep(24h)], ignores_signals: true })
@@ -55,6 +63,25 @@ test "a run is killed at its timeout, which counts from its own start" {
     expect Exec.signals.has(:kill) and result.exit_code == 1
     expect result.stdout.contains("a        101.000  excluded: timed out\n")
     expect result.stdout.ends_with("100.0% (1 of 1 completed member)\nExcluded: 2 of 3 members\n")
+  })
+}
+
+test "the default timeout is 60 s" {
+  with_tool(() => {
+    add_member("a", prints(low, 59.9s))
+    add_member("b", prints(low, 60.1s))
+    report = run_command(arguments).stdout
+    expect report.contains("a        104.000  dry\nb              -  excluded: timed out\n")
+  })
+}
+
+test "by default, one member runs at once for each core" {
+  cores = each(1, 2, 3)
+  with_tool(() => {
+    for n in 0..12 { add_member("m{n}", prints(low, 10s)) }
+    began = Clock.monotonic()
+    expect run_command("STET_CORES={cores} {arguments}").exit_code == 0
+    expect 120s / cores <= Clock.monotonic() - began < 120s / cores + 1s
   })
 }
 
@@ -100,11 +127,35 @@ test "there's no report without members, or without a router" {
   })
 }
 
+test "if the router can't be started for one member, there's no report, but the log is kept" {
+  with_tool(() => {
+    add_member("a", prints(low, 24h))
+    add_member("b", prints(low, 1s))
+    add_member("c", Script { runnable: false })
+    add_member("d", prints(low))
+    began = Clock.monotonic()
+    expect run_command("{arguments} --jobs 2") == CommandResult {
+      exit_code: 2,
+      stderr: "info: completed member=\"b\" levels=2\nspillodds: can't run pool: it isn't a program\n",
+    }
+
+    expect Clock.monotonic() - began < 2s
+  })
+}
+
 test "a wrong option runs nothing" {
   options = each("--crest 105.0005", "--crest 105 --jobs 0", "--crest 105 --timeout 0s", "")
   with_tool(() => {
     add_member("a", prints(low))
     result = run_command("in --router pool --storage s --outflow o --start-level 100 {options}")
+    expect result.exit_code == 2 and result.stdout == "" and Exec.calls.is_empty()
+  })
+}
+
+test "a starting level with a fraction of a millimetre runs nothing" {
+  with_tool(() => {
+    add_member("a", prints(low))
+    result = run_command(arguments.replace("--start-level 100", "--start-level 100.0005"))
     expect result.exit_code == 2 and result.stdout == "" and Exec.calls.is_empty()
   })
 }
@@ -131,6 +182,7 @@ test "only the end of a long message is logged" {
     add_member("a", Script { steps: [:stderr("x".repeat(200_000) + " last words")], code: 1 })
     log = run_command(arguments).stderr
     expect log.contains("last words") and log.size < 1100
+    expect log.ends_with(" router=\"{"x".repeat(989)} last words\"\n")
   })
 }
 
