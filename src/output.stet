@@ -12,12 +12,50 @@ const max_line_bytes = 80
 type Line = level(Level) | end(count: Int) | unreadable
 
 fn parse_line(line: [u8]) -> Line {
+  claim result == meaning(line)
+
   if line.size > max_line_bytes { return :unreadable }
   text = line.utf8() else return :unreadable
   (first, some(second)) = text.cut(' ') else return :unreadable
   if first == "END" { return :end(second.parse_digits(10) else return :unreadable) }
   if first.is_empty() or not first.bytes.all(byte => byte.is_digit()) { return :unreadable }
   :level(Level.read(second) else return :unreadable)
+}
+
+spec fn are_digits(bytes: [u8]) -> Bool {
+  bytes.size > 0 and every byte in bytes { '0' <= byte <= '9' }
+}
+
+// What each line means, which the other claims rest on. A line of up to 80 bytes is an end if it's
+// "END", a space and digits. It's a level if it's digits, a space and a number of metres that's
+// exact to the millimetre. Any other line is neither.
+spec fn meaning(line: [u8]) -> Line {
+  opaque
+  if line.size > 80 { return :unreadable }
+  if line.starts_with("END ") {
+    return if line[4..].parse_digits(10) is some(count) { :end(count) } else { :unreadable }
+  }
+
+  space = line.find(' ') else return :unreadable
+  metres = line[space + 1..]
+  if are_digits(line[..space]) and is_utf8(metres) and Level.read(metres) is some(level) {
+    :level(level)
+  } else {
+    :unreadable
+  }
+}
+
+// The router's last line is read as the count that was printed.
+pub proof fn end_is_read_exactly(line: Str, count: Size) {
+  require line == "END {count}"
+  claim parse_line(line.bytes) == :end(count)
+}
+
+// The harm would be that something else passed for the end of a run, or for its count.
+pub proof fn nothing_else_is_an_end(line: [u8]) {
+  claim if parse_line(line) is :end(count) {
+    line.starts_with("END ") and are_digits(line[4..]) and count == value_of_digits(line[4..], 10)
+  }
 }
 
 // A line in the router's form is read as the level that was printed.
@@ -31,10 +69,6 @@ pub proof fn level_is_read_exactly(line: Str, seconds: Str, level: Level) {
 pub spec fn unfinished_line(bytes: [u8]) -> [u8] {
   last = bytes.last() else return []
   if last == '\n' { [] } else { unfinished_line(bytes[..bytes.size - 1]) + [last] }
-}
-
-spec fn meaning(line: [u8]) -> Line {
-  if line.size > max_line_bytes { :unreadable } else { parse_line(line) }
 }
 
 spec fn whole_lines(bytes: [u8]) -> [Line] {

@@ -43,6 +43,26 @@ test "output that the router wouldn't print is garbled" {
   expect read_all(text).extent() == :garbled
 }
 
+test parse_line {
+  "60 -0.001"               => :level(-0.001)
+  "60 105.0010"             => :level(105.001)
+  "END 21"                  => :end(21)
+  "END  21"                 => :unreadable
+  "END 21 "                 => :unreadable
+  "END 21\r"                => :unreadable
+  "END +21"                 => :unreadable
+  "END 1f"                  => :unreadable
+  "end 21"                  => :unreadable
+  "ENDED 21"                => :unreadable
+  "-60 1.000"               => :unreadable
+  "END 9223372036854775808" => :unreadable
+}
+
+test "a line may have 80 bytes, and no more" {
+  expect read_all("0".repeat(74) + " 1.000\nEND 1\n").extent() == :whole
+  expect read_all("0".repeat(75) + " 1.000\nEND 1\n").extent() == :garbled
+}
+
 test "levels after a garbled line still count toward the peak" {
   output = read_all(concat(["0 1.000\n", [0xff], "\n120 3.000\n"]))
   expect output.extent() == :garbled and output.peak == 3
