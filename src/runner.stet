@@ -40,18 +40,67 @@ fn Run.member(self) -> Member {
   Member { name: @name, ending: @ending else panic("the run has ended"), output: @output }
 }
 
+// All that has been read so far from the standard output of the run with this key.
+spec fn read_from(key: Int) -> [u8] {
+  Children<Size>.next.calls.flat_map(call => {
+    if call.result is some(some(:output(from, chunk))) and from == key { chunk[..] } else { [] }
+  })
+}
+
+// The run with this key has been seen to end in this way.
+spec fn has_ended(key: Int, ending: Ending) -> Bool {
+  any Children<Size>.next returned some(:exited(from, run)) {
+    from == key and match ending {
+      :exited(code) => run.status == :exited(code)
+      :killed(signal) => run.status == :killed(signal)
+      :timed_out => run.status is :timed_out
+    }
+  }
+}
+
+spec fn is_own(run: Run, key: Int) -> Bool {
+  run.output.printed == read_from(key) and if run.ending is some(ending) { has_ended(key, ending) }
+}
+
 // Returns the members in the order of `names`. If it fails, the runs in progress are killed.
 pub fn run_all(plan: Plan, names: [Text]) -> List<Member> {
   claim if succeeds {
     result.size == names.size and every i in 0..names.size { result[i].name == names[i] }
   }
 
+  // Each member has the output and the ending of the run whose key is its position.
+  claim if succeeds {
+    every at, member in result {
+      member.output.printed == read_from(at) and has_ended(at, member.ending)
+    }
+  }
+
+  // The members are started in order, once each, and each with its position as its key.
+  claim before start(_, key, given, name) {
+    key == start.calls.size and name == names[key] and identical(given, plan)
+  }
+
+  claim if succeeds { start.calls.size == names.size }
+  claim never uses exec.start except [start]
+
+  // Each run has the timeout that was asked for, and nothing changes it afterward.
   claim before Children.add(timeout: limit) { limit == plan.timeout }
+  claim Children.set_time_limit never called
+
+  // It only fails if the router couldn't be run, and never because of what a run printed.
+  claim if fails {
+    any Children<Size>.next returned some(:exited(_, run)) {
+      run.status is :not_runnable | :needs_terminal | :failed(_)
+    }
+  }
 
   var runs = names.map(name => Run { name, output: Output.new() })
   var routers = Children<Size>.new(max_queued_bytes: 0)  // The keys are positions in `runs`.
   var started = 0, ended = 0
-  while ended < runs.size {
+  while started < runs.size or ended < started {
+    invariant start.calls.size == started
+    invariant every at, run in runs { is_own(run, at) }
+
     if started < runs.size and started - ended < plan.jobs {
       start(edit routers, started, plan, runs[started].name)
       started += 1
@@ -63,6 +112,8 @@ pub fn run_all(plan: Plan, names: [Text]) -> List<Member> {
     }
 
     while routers.next() is some(event) {
+      invariant every at, run in runs { is_own(run, at) }
+
       match event {
         :output(at, chunk) => runs[at].output.add(chunk)
         :error(at, chunk) => runs[at].add_message(chunk)
@@ -80,6 +131,9 @@ pub fn run_all(plan: Plan, names: [Text]) -> List<Member> {
 }
 
 fn start(edit routers: Children<Size>, key: Size, plan: Plan, name: Str) {
+  claim exec.start.calls.size == 1 and Children.add.calls.size == 1
+  claim before Children<Size>.add(key: added) { added == key }
+
   inflow: Path = "{plan.folder}/{name}"
 
   // Without the `--`, a starting level below the datum would be refused as an option.
