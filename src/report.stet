@@ -1,19 +1,71 @@
 // Writes the report: a row for each member, and then the odds.
 import unicode
-import ./odds { Exclusion, Member, Odds }
+import ./odds { Exclusion, Member, Tally, is_completed, printed_above }
 import ./output { Level }
 
+// The row has the member's name, the largest level that it printed, and its outcome.
+spec fn is_row_of(row: [Text], member: Member, crest: Level) -> Bool {
+  row.size == 3
+    and row[0] == member.name
+    and output.is_largest(member.output.peak, output.printed_levels(member.output.printed))
+    and row[1]
+      == if member.output.peak is some(level) { fixed_point_text(level.units, 3) } else { "-" }
+    and says_outcome(row[2], member, crest)
+}
+
+spec fn says_outcome(cell: [u8], member: Member, crest: Level) -> Bool {
+  if is_completed(member) {
+    cell == if printed_above(member, crest) { "spill" } else { "dry" }
+  } else {
+    cell.starts_with("excluded: ")
+      and if printed_above(member, crest) { cell.ends_with(", already above the crest") }
+  }
+}
+
+// Spilling over completed, to the nearest 0.1%, with a half rounded up.
+spec fn odds_text(spilling: Int, completed: Int) -> [u8] {
+  if completed <= 0 { return "unknown" }
+  if 0 < 2000 * spilling < completed { return "under 0.1%" }
+  if 0 < 2000 * (completed - spilling) <= completed { return "over 99.9%" }
+  fixed_point_text((2000 * spilling + completed) / (2 * completed), 1) + "%"
+}
+
+spec fn summary_text(members: [Member], crest: Level) -> [u8] {
+  spilling = members.count(member => is_completed(member) and printed_above(member, crest))
+  completed = members.count(member => is_completed(member))
+  "\nCrest: {crest} m\nSpill odds: "
+    + odds_text(spilling, completed)
+    + " ({spilling} of {completed} completed "
+    + (if completed == 1 { "member" } else { "members" })
+    + ")\nExcluded: {members.size - completed} of {members.size} "
+    + (if members.size == 1 { "member" } else { "members" })
+    + "\n"
+}
+
 pub fn text(members: [Member], crest: Level) -> Text {
+  // It's a table with a heading and then each member's row, followed by the summary.
+  claim any unicode.format_table(rows, _) returned laid_out {
+    result == laid_out + summary_text(members, crest)
+      and rows.size == members.size + 1
+      and every at, member in members { is_row_of(rows[at + 1], member, crest) }
+  }
+
   var rows: List<List<Text>> = [["member", "peak (m)", "outcome"]]
   for member in members {
     rows.push([member.name, peak(member), outcome(member, crest)])
   }
 
+  unicode.format_table(rows, [:left, :right]) + summary(members, crest)
+}
+
+fn summary(members: [Member], crest: Level) -> Text {
+  claim result == summary_text(members, crest)
+
   tally = odds.tally(members, crest)
-  unicode.format_table(rows, [:left, :right]) + """
+  """
 
     Crest: {crest} m
-    Spill odds: {percentage(tally.odds())} ({tally.spilling} of {tally.completed} completed {noun(tally.completed)})
+    Spill odds: {percentage(tally)} ({tally.spilling} of {tally.completed} completed {noun(tally.completed)})
     Excluded: {tally.excluded} of {members.size} {noun(members.size)}
 
     """
@@ -28,6 +80,8 @@ fn peak(member: Member) -> Text {
 }
 
 fn outcome(member: Member, crest: Level) -> Text {
+  claim says_outcome(result, member, crest)
+
   match member.outcome(crest) {
     :spill => "spill"
     :dry => "dry"
@@ -48,8 +102,13 @@ pub fn explain(reason: Exclusion) -> LogLine {
   }
 }
 
-fn percentage(chance: Odds) -> Text {
-  match chance {
+fn percentage(tally: Tally) -> Text {
+  claim result == odds_text(tally.spilling, tally.completed)
+
+  // The harm would be to print that there's no risk, if a member spilled or none completed.
+  claim if result == "0.0%" { tally.spilling == 0 and tally.completed > 0 }
+
+  match tally.odds() {
     :unknown => "unknown"
     :tiny => "under 0.1%"
     :percent(percent) => "{percent}%"
