@@ -3,6 +3,7 @@ import cli
 import cores
 import io
 import ./backlog { Backlog }
+import ./odds { is_completed }
 import ./output { Level }
 import ./report
 import ./runner { Jobs, Timeout }
@@ -31,6 +32,41 @@ const some_excluded: u8 = 1
 const no_report: u8 = 2
 
 fn run(options: Options) -> u8 {
+  // The runs are of all that's listed, apart from hidden files, with the options that were given.
+  claim runner.run_all.calls.size <= 1
+  claim before runner.run_all(plan, names) {
+    plan.timeout == options.timeout
+      and plan.start_level == options.start_level
+      and (if options.jobs is some(jobs) { plan.jobs == jobs })
+      and identical(plan.storage, options.storage.path())
+      and identical(plan.outflow, options.outflow.path())
+      and identical(plan.folder, options.members.path())
+      and any io.list_names(path) returned listed {
+        identical(path, plan.folder) and names == listed.filter(name => not name.starts_with("."))
+      }
+  }
+
+  // What's printed is the report of those runs, against the crest that was given.
+  claim before report.text(members, crest) {
+    crest == options.crest and last runner.run_all returned ran and identical(ran, members)
+  }
+
+  claim if succeeds and result != 2 {
+    any report.text(_, _) returned text { io.printed() == text.bytes }
+  }
+
+  // The exit code says whether any member was excluded, or else that there were none to run.
+  claim if succeeds {
+    if runner.run_all called {
+      any runner.run_all(_, _) returned members {
+        result == if members.all(member => is_completed(member)) { 0 } else { 1 }
+      }
+    } else {
+      result == 2
+        and any io.list_names(_) returned listed { listed.all(name => name.starts_with(".")) }
+    }
+  }
+
   folder = options.members.path()
   names = io.list_names(folder).filter(name => not name.starts_with("."))
   if names.is_empty() {
@@ -59,6 +95,14 @@ fn run(options: Options) -> u8 {
 }
 
 fn main() -> u8 {
+  claim before run(options) {
+    last cli.read<Options> returned given and identical(given, options)
+  }
+
+  claim every run(_) returned code { result == code }
+  claim if run failed _ { result == 2 }
+  claim never uses Stdout except [run, cli.read, cli.report]
+
   options = cli.read<Options>("spillodds") catch e { return cli.report(e) }
   run(options) catch e {
     match e {
