@@ -99,6 +99,7 @@ fn main() -> u8 {
     last cli.read<Options> returned given and identical(given, options)
   }
 
+  claim if cli.read<Options> never failed { run.calls.size == 1 }
   claim every run(_) returned code { result == code }
   claim if run failed _ { result == 2 }
   claim never uses Stdout except [run, cli.read, cli.report]
