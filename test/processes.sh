@@ -73,6 +73,24 @@ expect_text out '(0 of 130 completed members)'
 } | sort > expected
 sort err | diff expected -
 
+# While the command is suspended, as by Ctrl-Z, a healthy run fills its pipe and has to wait. That
+# doesn't use up its timeout. A stuck run is still killed afterward.
+rm sleeper
+mkdir held
+cp members/stuck held
+echo 'until test -e go; do sleep 0.1; done; yes 0 1.000 | head -n 50000; echo END 50000' > held/long
+"$PROGRAM" $options --jobs 2 --timeout 4s held > out 2> err &
+running=$!
+wait_for test -s sleeper
+kill -STOP $running
+touch go
+sleep 5
+kill -CONT $running
+wait $running || test $? = 1
+expect_text out 'long       1.000  dry'
+expect_text out 'stuck      7.000  excluded: timed out'
+is_gone sleeper
+
 # The log and the report can share a file, and a report that's lost is a failure.
 rm one/stuck
 cp members/spills one
