@@ -1,6 +1,6 @@
 // These tests run the real main on a simulated machine, with scripted routers and simulated time.
 import exec { Script, ScriptStep }
-import server/scenarios { CommandResult, run_command, write_file }
+import server/scenarios { CommandResult, run_command, start_command, write_file }
 
 const arguments = "in --router pool --storage s --outflow o --start-level 100 --crest 105"
 const low = "0 100.000\n60 104.000\nEND 2\n"
@@ -238,5 +238,39 @@ test "the report matches a model, for runs that overlap in any way" (ensemble: E
     expect result.stdout.contains("Excluded: {ensemble.size - completed} of {ensemble.size} ")
     expect result.exit_code == if completed == ensemble.size { 0 } else { 1 }
     expect Exec.calls.size == ensemble.size
+  })
+}
+
+// The command runs for up to 2.55 s, and is then suspended for up to 255 s.
+data Suspension { after_hundredths: u8, seconds: u8 }
+type Suspensions = List<Suspension> where it.size <= 4
+type WorkSeconds = Int where 0 <= it <= 5
+type Work = List<WorkSeconds> where 1 <= it.size <= 3
+
+test "being suspended changes nothing in the report" (work: Work, pauses: Suspensions, jobs: u8) {
+  // It's more than a pipe holds, so a run can't end while the command isn't reading.
+  long = ("0".repeat(70) + " 104.000\n").repeat(2000) + "END 2000\n"
+  with_tool(() => {
+    var rows = List<Text>()
+    for n, seconds in work {
+      add_member("m{n}", prints(long, 1s * seconds))
+      rows.push("m{n}       104.000  dry")
+    }
+
+    add_member("stuck", prints(low, 24h))
+    rows.push("stuck          -  excluded: timed out")
+
+    command = start_command("{arguments} --timeout 10s --jobs {jobs % 4 + 1}")
+    for pause in pauses {
+      scenarios.wait(10ms * Int(pause.after_hundredths))
+      command.signal(:stop)
+      scenarios.wait(1s * Int(pause.seconds))
+      command.signal(:cont)
+    }
+
+    // That's long enough for each member in turn, and for one timeout.
+    expect command.wait_for_exit(26s) == 1
+    lines = command.stdout().lines()
+    expect lines[1..lines.size - 4].join("\n") == rows.join("\n")
   })
 }
