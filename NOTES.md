@@ -15,6 +15,7 @@
 ## Other rules
 - A run that prints all of its output, and then fails or overstays its timeout, is excluded too.
 - A run's timeout counts from its own start. The run is then killed at once, with any processes that it started.
+- While the command is suspended, as by Ctrl-Z, no run is killed and the timeouts stand still. Each suspension takes at most half a second from them.
 - A level on a line that was cut off doesn't count toward the peak. A member that printed no level has "-" for its peak.
 - An output line of over 80 bytes, or a level with a fraction of a millimetre, is garbled. A crest or a starting level with such a fraction is refused.
 - If no member completed, the odds are "unknown". Odds that would round to 0% or 100%, and aren't exactly that, are "under 0.1%" or "over 99.9%".

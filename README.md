@@ -54,18 +54,20 @@ For any bytes that a run prints, in chunks of any size:
 
 For any number of members, whose runs overlap and end in any order:
 
-- Each name that the folder's listing gives, unless it begins with a dot, is started once, with the timeout that was asked for. Its result has all the output that was read from its own run, none from any other, and its own run's ending.
+- Each name that the folder's listing gives, unless it begins with a dot, is started once. Its result has all the output that was read from its own run, none from any other, and its own run's ending.
+- Each run gets a timer with the timeout that was asked for, and is only killed as overdue when that timer says so. The timers themselves are only tested.
 - The report has a row for each member, in the listing's order, with its name, its peak, and whether it spilled, was dry or was excluded.
 - The summary has the right counts of spilling, completed and excluded members. Its odds are spilling over completed to the nearest 0.1%, and never round to 0% if a member spilled, or to 100% if one was dry.
 - If the command gets as far as a report, it prints just the report of those runs, against the crest that was given. It then exits with 0 exactly when every member completed, and otherwise with 1. If the report can't be written, it exits with 2.
 
-The proofs stop at Stet's libraries. They rely on those to list the folder, to label each process's output and exit with the key that it was started under, and to kill it at its timeout. They cover the cells of the report's table, and not how those are lined up. They don't show that the command ends, or that it never panics.
+The proofs stop at Stet's libraries. They rely on those to list the folder, to label each process's output and exit with the key that it was started under, and to kill it when asked. They cover the cells of the report's table, and not how those are lined up. They don't show that the command ends, or that it never panics.
 
 ## What's only tested
 
 - The C router. Its levels are compared with a separately written model's, on the example and on 200 generated reservoirs, and with answers worked out by hand. Each of its warnings is tested on both sides of its limit, and so are its main refusals. The example's report is compared with the one above.
 - The router's command line, which names the member's hydrograph, the tables and the starting level.
-- That overdue runs are killed, along with what they started, and that no more than `--jobs` run at once.
+- That overdue runs are killed on time, along with what they started, and that the timeouts stand still while the command is suspended.
+- That no more than `--jobs` run at once.
 - Reading the options, their defaults, and the order of the names.
 - The reason that a row gives for an exclusion, and all of the log.
 

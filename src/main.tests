@@ -93,6 +93,20 @@ test "a run that keeps printing is killed too" {
   })
 }
 
+test "a suspension takes at most half a second from a run's timeout, and adds nothing to it" {
+  with_tool(() => {
+    add_member("a", prints(low, 24h))
+    command = start_command("{arguments} --timeout 10s")
+    scenarios.wait(2.1s)
+    command.signal(:stop)
+    scenarios.wait(1h)
+    command.signal(:cont)
+    resumed = Clock.monotonic()
+    expect command.wait_for_exit(10s) == 1
+    expect 7.4s <= Clock.monotonic() - resumed <= 7.9s
+  })
+}
+
 test "--jobs members run at once, and a stuck one doesn't hold up the rest" {
   with_tool(() => {
     add_member("a", prints(low, 24h))

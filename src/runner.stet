@@ -7,6 +7,7 @@ import tasks
 import ./odds { Ending, Member }
 import ./output { Level, Output }
 import ./report
+import ./timeouts { Timeouts }
 
 pub type Jobs = Int where it >= 1
 pub type Timeout = Duration where it > 0s
@@ -53,7 +54,7 @@ spec fn has_ended(key: Int, ending: Ending) -> Bool {
     from == key and match ending {
       :exited(code) => run.status == :exited(code)
       :killed(signal) => run.status == :killed(signal)
-      :timed_out => run.status is :timed_out
+      :timed_out => run.status is :canceled
     }
   }
 }
@@ -83,8 +84,17 @@ pub fn run_all(plan: Plan, names: [Text]) -> List<Member> {
   claim if succeeds { start.calls.size == names.size }
   claim never uses exec.start except [start]
 
-  // Each run has the timeout that was asked for, and nothing changes it afterward.
-  claim before Children.add(timeout: limit) { limit == plan.timeout }
+  // Each run is timed against the timeout that was asked for, and nothing else stops it.
+  claim before Timeouts.start(timer, key) {
+    timer.limit == plan.timeout and key == Timeouts.start.calls.size and start.calls.size == key + 1
+  }
+
+  claim if succeeds { Timeouts.start.calls.size == names.size }
+  claim before Children<Size>.stop(_, key) {
+    last Timeouts.next_expired returned some(expired) and expired == key
+  }
+
+  claim before Children.add(timeout: limit) { limit == forever }
   claim Children.set_time_limit never called
 
   // It only fails if the router couldn't be run, and never because of what a run printed.
@@ -96,6 +106,7 @@ pub fn run_all(plan: Plan, names: [Text]) -> List<Member> {
 
   var runs = names.map(name => Run { name, output: Output.new() })
   var routers = Children<Size>.new(max_queued_bytes: 0)  // The keys are positions in `runs`.
+  var timeouts = Timeouts.new(plan.timeout)
   var started = 0, ended = 0
   while started < runs.size or ended < started {
     invariant start.calls.size == started
@@ -103,12 +114,13 @@ pub fn run_all(plan: Plan, names: [Text]) -> List<Member> {
 
     if started < runs.size and started - ended < plan.jobs {
       start(edit routers, started, plan, runs[started].name)
+      timeouts.start(started)
       started += 1
 
       // Look at the others between starts, or they'd spend their timeouts blocked on full pipes.
       tasks.limit_waits(0s, () => routers.wait())
     } else {
-      routers.wait()
+      tasks.limit_waits(timeouts.time_to_wait(), () => routers.wait())
     }
 
     while routers.next() is some(event) {
@@ -124,6 +136,10 @@ pub fn run_all(plan: Plan, names: [Text]) -> List<Member> {
           log(runs[at].member(), runs[at].message.utf8_lossy().trim())
         }
       }
+    }
+
+    while timeouts.next_expired() is some(at) {
+      if routers.has(at) { routers.stop(at) }
     }
   }
 
@@ -141,20 +157,18 @@ fn start(edit routers: Children<Size>, key: Size, plan: Plan, name: Str) {
 
   // The router may be wrapped in a script, and killing a tree kills all that the script started.
   options = exec.Start { output: :pipe, error: :pipe, group: :tree(0s) }
-  if not routers.add(key, exec.start(command, options), plan.timeout) {
-    panic("each member is started once")
-  }
+  if not routers.add(key, exec.start(command, options)) { panic("each member is started once") }
 }
 
 fn ending_of(status: exec.ExitStatus) -> Ending {
   match status {
     :exited(code) => :exited(code)
     :killed(signal) => :killed(signal)
-    :timed_out => :timed_out
+    :canceled => :timed_out  // Nothing else stops a run.
     :not_runnable => fail CannotRun { reason: "it isn't a program" }
     :needs_terminal => fail CannotRun { reason: "it needs a terminal" }
     :failed(cause) => fail CannotRun { reason: "{cause}" }
-    :too_large | :canceled => panic("output has no limit, and only its timeout stops a run")
+    :too_large | :timed_out => panic("a child is given no limit on its output or its time")
   }
 }
 
