@@ -31,6 +31,15 @@ expect_text out 'excluded: failed with exit code 1'
 expect_text out 'Spill odds: 80.0% (4 of 5 completed members)'
 expect_text out 'Excluded: 1 of 6 members'
 
+# A hydrograph stalls after its flood has passed the crest, so its run is killed. The report says so.
+mkdir stalls
+mkfifo stalls/m5.txt
+exec 3<> stalls/m5.txt
+head -n 18 members/m5.txt >&3
+expect_exit 1 forecast --timeout 3s stalls
+exec 3>&-
+expect_text out 'm5.txt   107.297  excluded: timed out, already above the crest'
+
 # A member may have any name, or be a link to a file elsewhere.
 mkdir odd
 cp members/m1.txt 'odd/-a b; $c'
