@@ -240,6 +240,9 @@ int main(int argc, char **argv)
     struct reservoir r;
     double start, bottom;
 
+    /* Otherwise a run that's killed would lose its latest levels, which may be its peak. */
+    if (setvbuf(stdout, NULL, _IOLBF, BUFSIZ) != 0) die("the output can't be written by lines");
+
     if (argc > 1 && strcmp(argv[1], "--") == 0) {
         argc--;
         argv++;
