@@ -3,6 +3,9 @@
 ## Open questions
 - **A run that passes the crest and is then cut short.** SPEC.md says both that a member spills exactly when its peak rises above the crest, and that a member whose run was cut short is excluded. Here it's excluded, as the odds are over completed members only. Since that can understate the odds, the report marks such a member as "already above the crest".
 - **A flood that rises above the top of a table.** SPEC.md is silent. If the router stopped there, the largest floods would be excluded from the odds. So it extends the table's last segment and warns, and the member completes.
+- **A table that's replaced during a forecast.** SPEC.md is silent. Each run reads the tables for itself, so earlier members use the old one and later members the new, with no warning. Replacing the example's storage table partway took its odds from 80% to 20%. The command could instead copy the tables first, or give no report if one has changed.
+- **Warnings are only in the log.** A member that rose above a table, or whose step was too long, looks like any other in the report, and the exit code is 0. With the example's two tables swapped, the report says 0.0%, and only the log hints at trouble. The report could mark such members.
+- **Mistaken inputs that look valid.** A backup such as `m5.txt~` is a member, so it counts twice in the odds. A table has no row count, so one that's cut at the end of a line passes for a shorter one. A crest far above the tables, such as 1050 for 105.0, gives 0.0%. Each could be refused or warned of, though that might refuse a real input too.
 
 ## Rules that must always hold
 1. The spill odds are the spilling members divided by the completed members, and the report says how many members were excluded.
@@ -15,14 +18,15 @@
 ## Other rules
 - A run that prints all of its output, and then fails or overstays its timeout, is excluded too.
 - A run's timeout counts from its own start. The run is then killed at once, with any processes that it started.
+- When a run exits, anything that it left running is killed at once. So a script that wraps the router has to wait for its own filters, or members may be excluded as truncated. `levelpool "$@" | tee log` does, and `exec > >(tee log)` doesn't.
 - While the command is suspended, as by Ctrl-Z, no run is killed and the timeouts stand still. Each suspension takes at most half a second from them.
 - A level on a line that was cut off doesn't count toward the peak. A member that printed no level has "-" for its peak.
 - An output line of over 80 bytes, or a level with a fraction of a millimetre, is garbled. A crest or a starting level with such a fraction is refused.
 - If no member completed, the odds are "unknown". Odds that would round to 0% or 100%, and aren't exactly that, are "under 0.1%" or "over 99.9%".
 - Members are reported in the byte order of their names, and logged as they end. The log keeps the last 1,000 bytes of a run's errors.
 - If nobody is reading the log, as under a pager, the runs carry on. The waiting lines are written when a later member ends, and all of them come before the report.
-- If the router can't be started, even for one member, or the folder has no members, there's no report. Stopping the command kills its runs, and gives no report either.
+- If the router can't be started, even for one member, as when `--jobs` needs more open files than the system allows, or if the folder has no members, there's no report. Stopping the command kills its runs, and gives no report either.
 - The router rounds each level to the nearest millimetre for printing, and carries on from the unrounded one.
-- The router refuses a negative flow, a hydrograph with more or fewer flows than it declares, a starting level outside the storage table, and a line of over 255 bytes before its comment.
+- The router refuses a negative flow, a hydrograph with more or fewer flows than it declares, a starting level outside the storage table, a byte-order mark, and a line of over 255 bytes before its comment.
 - An outflow table that begins above the storage table has to begin with no flow. The level never falls below the storage table's first row.
 - The router warns if a step is over twice the reservoir's response time and moves the level by a millimetre or more, since levels may then overshoot. The member still completes.

@@ -69,6 +69,6 @@ The proofs stop at Stet's libraries. They rely on those to list the folder, to l
 - That overdue runs are killed on time, along with what they started, and that the timeouts stand still while the command is suspended.
 - That no more than `--jobs` run at once.
 - Reading the options, their defaults, and the order of the names.
-- The reason that a row gives for an exclusion, and all of the log.
+- The reason that a row gives for an exclusion, that no row says "already above the crest" without cause, and all of the log.
 
 It's checked at run time that every run has ended before the report is written. If one hadn't, the command would panic and give no report.
