@@ -200,6 +200,57 @@ test "only the end of a long message is logged" {
   })
 }
 
+const extended = "warning: the table was extended\n"
+
+test "a completed member that the router warned about is marked and counted, and no other is" {
+  with_tool(() => {
+    add_member("a", Script { steps: [:stderr(extended), :stdout(low)] })
+    add_member("b", Script {
+      steps: [:stdout("0 102.000\n60 111.250\nEND 2\n"), :stderr(extended)],
+    })
+
+    add_member("c", prints("0 102.000\n60 105.000\nEND 2\n"))
+    add_member("d", Script { steps: [:stderr(extended), :stdout("0 103.000\nEND 1\n")], code: 3 })
+    add_member("e", Script { steps: [:stderr("\n"), :stdout("0 102.000\n60 106.000\nEND 2\n")] })
+    result = run_command(arguments)
+    expect result.exit_code == 1
+    expect result.stdout == """
+      member  peak (m)  outcome
+      a        104.000  dry, with a warning
+      b        111.250  spill, with a warning
+      c        105.000  dry
+      d        103.000  excluded: failed with exit code 3
+      e        106.000  spill
+
+      Crest: 105.000 m
+      Spill odds: 50.0% (2 of 4 completed members)
+      Excluded: 1 of 5 members
+      Warnings: 2 of 4 completed members (see the log)
+
+      """
+  })
+}
+
+test "a warning doesn't change the exit code, and no amount of blank space after it hides it" {
+  blanks = "\n".repeat(each(0, 2000))
+  with_tool(() => {
+    add_member("a", Script { steps: [:stderr(extended + blanks), :stdout(low)] })
+    result = run_command(arguments)
+    expect result.exit_code == 0
+    expect result.stdout == """
+      member  peak (m)  outcome
+      a        104.000  dry, with a warning
+
+      Crest: 105.000 m
+      Spill odds: 0.0% (0 of 1 completed member)
+      Excluded: 0 of 1 member
+      Warnings: 1 of 1 completed member (see the log)
+
+      """
+    expect result.stderr.ends_with(" router=\"warning: the table was extended\"\n")
+  })
+}
+
 type Offset = Int where -3 <= it <= 1  // Millimetres from the crest.
 type Fate = finishes | hangs | fails_at_end | stops_early(u8)
 data Drawn { first: Offset, rest: List<Offset>, fate: Fate, seconds: u8 }

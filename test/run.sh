@@ -24,6 +24,12 @@ for member in $(ls members); do
   expect_text out "$member   $peak  "
 done
 
+# With the tables swapped, every member looks dry, so the report has to show the router's warnings.
+expect_exit 0 "$PROGRAM" --router ./levelpool --storage outflow.txt --outflow storage.txt \
+  --start-level 102 --crest 105 members
+test "$(grep -c '  dry, with a warning$' out)" = 5
+expect_text out 'Warnings: 5 of 5 completed members (see the log)'
+
 # The wettest hydrograph is cut off before its flood, so it mustn't pass for a dry one.
 head -n 5 members/m5.txt > members/m6.txt
 expect_exit 1 forecast members
