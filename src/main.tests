@@ -253,8 +253,16 @@ test "a warning doesn't change the exit code, and no amount of blank space after
 
 type Offset = Int where -3 <= it <= 1  // Millimetres from the crest.
 type Fate = finishes | hangs | fails_at_end | stops_early(u8)
-data Drawn { first: Offset, rest: List<Offset>, fate: Fate, seconds: u8 }
+type Remarks = List<Remark> where it.size <= 3
+data Drawn { first: Offset, rest: List<Offset>, fate: Fate, seconds: u8, remarks: Remarks }
 type Ensemble = List<Drawn> where 1 <= it.size <= 8
+
+// What a run writes to its standard error, before or after its levels.
+data Remark { is_blank: Bool, is_long: Bool, is_late: Bool }
+
+fn Remark.text(self) -> Text {
+  (if @is_blank { " \t\r\n" } else { "look" }).repeat(if @is_long { 300 } else { 1 })
+}
 
 fn metres(offset: Int) -> Text {
   "{(105_000 + offset) / 1000}.{((105_000 + offset) % 1000).zero_pad(3)}"
@@ -263,7 +271,7 @@ fn metres(offset: Int) -> Text {
 // The model works from the drawn numbers, and calls nothing of the program's.
 test "the report matches a model, for runs that overlap in any way" (ensemble: Ensemble, jobs: u8) {
   with_tool(() => {
-    var rows = List<Text>(), spilling = 0, completed = 0
+    var rows = List<Text>(), spilling = 0, completed = 0, warned = 0
     for n, drawn in ensemble {
       offsets = [drawn.first] + drawn.rest
       var text = ""
@@ -278,14 +286,20 @@ test "the report matches a model, for runs that overlap in any way" (ensemble: E
         :sleep(1s * Int(drawn.seconds)),
         :stdout(text[half..]),
       ]
+      for remark in drawn.remarks {
+        steps.insert(if remark.is_late { steps.size } else { 0 }, :stderr(remark.text()))
+      }
+
       if drawn.fate is :hangs { steps.push(:sleep(1h)) }
       add_member("m{n}", Script { steps, code: if drawn.fate is :fails_at_end { 1 } else { 0 } })
 
       peak = offsets.first_items(text.count("\n")).max()
       spills = peak is some(top) and top > 0
       warning = if spills { ", already above the crest" } else { "" }
+      has_message = drawn.remarks.any(remark => not remark.is_blank)
+      mark = if has_message { ", with a warning" } else { "" }
       outcome = match drawn.fate {
-        :finishes => if spills { "spill" } else { "dry" }
+        :finishes => if spills { "spill{mark}" } else { "dry{mark}" }
         :hangs => "excluded: timed out{warning}"
         :fails_at_end => "excluded: failed with exit code 1{warning}"
         :stops_early(_) => "excluded: truncated output{warning}"
@@ -294,11 +308,23 @@ test "the report matches a model, for runs that overlap in any way" (ensemble: E
       rows.push("m{n} {peak.map(top => metres(top)) else "-"} {outcome}")
       if drawn.fate is :finishes { completed += 1 }
       if drawn.fate is :finishes and spills { spilling += 1 }
+      if drawn.fate is :finishes and has_message { warned += 1 }
     }
 
     result = run_command("{arguments} --timeout 5m --jobs {jobs % 8 + 1}")
     lines = result.stdout.lines()
-    expect lines[1..lines.size - 4].map(line => line.words().list().join(" ")) == rows
+    noun = if completed == 1 { "member" } else { "members" }
+    warnings = lines[rows.size + 5..].join("\n")
+    expect lines[1..=rows.size].map(line => line.words().list().join(" ")) == rows
+    expect warnings
+      == if warned == 0 {
+        ""
+      } else {
+        "Warnings: {warned} of {completed} completed {noun} (see the log)"
+      }
+
+    expect result.stderr.lines().count(line => line.contains("completed") and line.contains("look"))
+      == warned
     expect result.stdout.contains("({spilling} of {completed} completed")
     expect result.stdout.contains("Excluded: {ensemble.size - completed} of {ensemble.size} ")
     expect result.exit_code == if completed == ensemble.size { 0 } else { 1 }
