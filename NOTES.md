@@ -4,7 +4,6 @@
 - **A run that passes the crest and is then cut short.** SPEC.md says both that a member spills exactly when its peak rises above the crest, and that a member whose run was cut short is excluded. Here it's excluded, as the odds are over completed members only. Since that can understate the odds, the report marks such a member as "already above the crest".
 - **A flood that rises above the top of a table.** SPEC.md is silent. If the router stopped there, the largest floods would be excluded from the odds. So it extends the table's last segment and warns, and the member completes.
 - **A table that's replaced during a forecast.** SPEC.md is silent. Each run reads the tables for itself, so earlier members use the old one and later members the new, with no warning. Replacing the example's storage table partway took its odds from 80% to 20%. The command could instead copy the tables first, or give no report if one has changed.
-- **Warnings are only in the log.** A member that rose above a table, or whose step was too long, looks like any other in the report, and the exit code is 0. With the example's two tables swapped, the report says 0.0%, and only the log hints at trouble. The report could mark such members.
 - **Mistaken inputs that look valid.** A backup such as `m5.txt~` is a member, so it counts twice in the odds. A table has no row count, so one that's cut at the end of a line passes for a shorter one. A crest far above the tables, such as 1050 for 105.0, gives 0.0%. Each could be refused or warned of, though that might refuse a real input too.
 
 ## Rules that must always hold
@@ -14,6 +13,7 @@
 4. Each member's peak is the largest level that its run printed.
 5. Every member is run once, and is in the report once, with its own run's result.
 6. A run that overstays its timeout is killed, and doesn't hold up the others.
+7. A completed member that the router warned about is always marked and counted, and no other is.
 
 ## Other rules
 - A run that prints all of its output, and then fails or overstays its timeout, is excluded too.
@@ -23,7 +23,8 @@
 - A level on a line that was cut off doesn't count toward the peak. A member that printed no level has "-" for its peak.
 - An output line of over 80 bytes, or a level with a fraction of a millimetre, is garbled. A crest or a starting level with such a fraction is refused.
 - If no member completed, the odds are "unknown". Odds that would round to 0% or 100%, and aren't exactly that, are "under 0.1%" or "over 99.9%".
-- Members are reported in the byte order of their names, and logged as they end. The log keeps the last 1,000 bytes of a run's errors.
+- Members are reported in the byte order of their names, and logged as they end. The log keeps the last 1,000 bytes of a run's errors, not counting blank space at their end.
+- Anything but blank space on a run's standard error is a warning, even if it came from a script that wraps the router.
 - If nobody is reading the log, as under a pager, the runs carry on. The waiting lines are written when a later member ends, and all of them come before the report.
 - If the router can't be started, even for one member, as when `--jobs` needs more open files than the system allows, or if the folder has no members, there's no report. Stopping the command kills its runs, and gives no report either.
 - The router rounds each level to the nearest millimetre for printing, and carries on from the unrounded one.

@@ -27,6 +27,8 @@ Everything in the members' folder is a member, unless its name begins with a dot
 
 A member is excluded if its run timed out, was killed or failed, or if its output was truncated or garbled. Its row says which, and gives the largest level that it printed before then. Standard error has a log line for each member, with any error or warning from the router.
 
+A completed member whose log line has a message from the router reads `dry, with a warning` or `spill, with a warning`. If there are any, the report ends with a line such as `Warnings: 2 of 5 completed members (see the log)`. Warnings don't change the odds or the exit code.
+
 The exit code is 0 if every member completed, 1 if any was excluded, and 2 if there's no report.
 
 ## The router and its files
@@ -57,7 +59,8 @@ For any number of members, whose runs overlap and end in any order:
 - Each name that the folder's listing gives, unless it begins with a dot, is started once. Its result has all the output that was read from its own run, none from any other, and its own run's ending.
 - Each run gets a timer with the timeout that was asked for, and is only killed as overdue when that timer says so. The timers themselves are only tested.
 - The report has a row for each member, in the listing's order, with its name, its peak, and whether it spilled, was dry or was excluded.
-- The summary has the right counts of spilling, completed and excluded members. Its odds are spilling over completed to the nearest 0.1%, and never round to 0% if a member spilled, or to 100% if one was dry.
+- A row says "with a warning" if its member completed, and its own run wrote anything but blank space to standard error. No other completed member's row does.
+- The summary has the right counts of spilling, completed and excluded members, and of those with a warning. Its odds are spilling over completed to the nearest 0.1%, and never round to 0% if a member spilled, or to 100% if one was dry.
 - If the command gets as far as a report, it prints just the report of those runs, against the crest that was given. It then exits with 0 exactly when every member completed, and otherwise with 1. If the report can't be written, it exits with 2.
 
 The proofs stop at Stet's libraries. They rely on those to list the folder, to label each process's output and exit with the key that it was started under, and to kill it when asked. They cover the cells of the report's table, and not how those are lined up. They don't show that the command ends, or that it never panics.

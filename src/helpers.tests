@@ -1,3 +1,4 @@
+import ./message { Message }
 import ./odds { Ending, Member }
 import ./output { Output }
 
@@ -5,5 +6,5 @@ import ./output { Output }
 pub fn member(printed: Str, ending: Ending = :exited(0), name: Str = "m") -> Member {
   var read = Output.new()
   read.add(printed)
-  Member { name, ending, output: read }
+  Member { name, ending, output: read, message: Message.new() }
 }

@@ -1,12 +1,13 @@
 // Decides what became of each member, and adds up the spill odds.
 must only panic explicitly
 
+import ./message { Message }
 import ./output { Level, Output }
 
 pub type Ending = exited(code: Int) | killed(signal: Int) | timed_out
 
 // A member of the ensemble, once its run is over.
-pub data Member { name: Text, ending: Ending, output: Output }
+pub data Member { name: Text, ending: Ending, output: Output, message: Message }
 
 pub type Exclusion = timed_out | killed(signal: Int) | failed(code: Int) | truncated | garbled
 pub type Outcome = spill | dry | excluded(Exclusion)
@@ -17,6 +18,10 @@ pub spec fn is_completed(member: Member) -> Bool {
 
 pub spec fn printed_above(member: Member, crest: Level) -> Bool {
   any level in output.printed_levels(member.output.printed) { level.units > crest.units }
+}
+
+pub spec fn is_warned(member: Member) -> Bool {
+  is_completed(member) and message.says_something(member.message.written)
 }
 
 // Returns none if the member completed.
@@ -39,6 +44,13 @@ pub fn Member.rose_above(self, crest: Level) -> Bool {
   claim result == printed_above(self, crest)
 
   @output.peak is some(peak) and peak > crest
+}
+
+// The member completed, but the router had something to say about it.
+pub fn Member.has_warning(self) -> Bool {
+  claim result == is_warned(self)
+
+  @exclusion() is none and not @message.is_empty()
 }
 
 pub fn Member.outcome(self, crest: Level) -> Outcome {

@@ -1,6 +1,6 @@
 // Writes the report: a row for each member, and then the odds.
 import unicode
-import ./odds { Exclusion, Member, Tally, is_completed, printed_above }
+import ./odds { Exclusion, Member, Tally, is_completed, is_warned, printed_above }
 import ./output { Level }
 
 // The row has the member's name, the largest level that it printed, and its outcome.
@@ -15,7 +15,9 @@ spec fn is_row_of(row: [Text], member: Member, crest: Level) -> Bool {
 
 spec fn says_outcome(cell: [u8], member: Member, crest: Level) -> Bool {
   if is_completed(member) {
-    cell == if printed_above(member, crest) { "spill" } else { "dry" }
+    cell
+      == (if printed_above(member, crest) { "spill" } else { "dry" })
+        + (if is_warned(member) { ", with a warning" } else { "" })
   } else {
     cell.starts_with("excluded: ")
       and if printed_above(member, crest) { cell.ends_with(", already above the crest") }
@@ -40,6 +42,16 @@ spec fn summary_text(members: [Member], crest: Level) -> [u8] {
     + ")\nExcluded: {members.size - completed} of {members.size} "
     + (if members.size == 1 { "member" } else { "members" })
     + "\n"
+    + warnings_text(members)
+}
+
+spec fn warnings_text(members: [Member]) -> [u8] {
+  warned = members.count(member => is_warned(member))
+  completed = members.count(member => is_completed(member))
+  if warned == 0 { return "" }
+  "Warnings: {warned} of {completed} completed "
+    + (if completed == 1 { "member" } else { "members" })
+    + " (see the log)\n"
 }
 
 pub fn text(members: [Member], crest: Level) -> Text {
@@ -51,7 +63,10 @@ pub fn text(members: [Member], crest: Level) -> Text {
   }
 
   var rows: List<List<Text>> = [["member", "peak (m)", "outcome"]]
-  for member in members {
+  for at, member in members {
+    invariant rows.size == at + 1
+    invariant every done in 0..at { is_row_of(rows[done + 1], members[done], crest) }
+
     rows.push([member.name, peak(member), outcome(member, crest)])
   }
 
@@ -67,8 +82,14 @@ fn summary(members: [Member], crest: Level) -> Text {
     Crest: {crest} m
     Spill odds: {percentage(tally)} ({tally.spilling} of {tally.completed} completed {noun(tally.completed)})
     Excluded: {tally.excluded} of {members.size} {noun(members.size)}
-
+    {warnings_line(members, tally.completed)}
     """
+}
+
+fn warnings_line(members: [Member], completed: Size) -> Text {
+  warned = members.count(member => member.has_warning())
+  if warned == 0 { return "" }
+  "Warnings: {warned} of {completed} completed {noun(completed)} (see the log)\n"
 }
 
 fn noun(count: Size) -> Str {
@@ -82,12 +103,13 @@ fn peak(member: Member) -> Text {
 fn outcome(member: Member, crest: Level) -> Text {
   claim says_outcome(result, member, crest)
 
+  mark = if member.has_warning() { ", with a warning" } else { "" }
   match member.outcome(crest) {
-    :spill => "spill"
-    :dry => "dry"
+    :spill => "spill{mark}"
+    :dry => "dry{mark}"
     :excluded(reason) => {
-      warning = if member.rose_above(crest) { ", already above the crest" } else { "" }
-      "excluded: {explain(reason)}{warning}"
+      above = if member.rose_above(crest) { ", already above the crest" } else { "" }
+      "excluded: {explain(reason)}{above}"
     }
   }
 }

@@ -4,6 +4,7 @@ import cli
 import exec { any_argument }
 import logging
 import tasks
+import ./message { Message }
 import ./odds { Ending, Member }
 import ./output { Level, Output }
 import ./report
@@ -25,26 +26,28 @@ pub data Plan {
 // The router couldn't be run. That's no fault of a member's, so it doesn't exclude one.
 pub data CannotRun { reason: LogLine }
 
-// How much of the end of a run's standard error is kept for the log.
-const max_message_bytes = 1000
-
-type Run { name: Text, output: Output, message: List<u8> = [], ending: Ending? = none }
-
-fn Run.add_message(edit self, chunk: [u8]) {
-  @message.extend(chunk)
-  if @message.size > max_message_bytes {
-    @message.remove_range(0, @message.size - max_message_bytes)
-  }
-}
+type Run { name: Text, output: Output, message: Message, ending: Ending? = none }
 
 fn Run.member(self) -> Member {
-  Member { name: @name, ending: @ending else panic("the run has ended"), output: @output }
+  Member {
+    name: @name,
+    ending: @ending else panic("the run has ended"),
+    output: @output,
+    message: @message,
+  }
 }
 
 // All that has been read so far from the standard output of the run with this key.
 spec fn read_from(key: Int) -> [u8] {
   Children<Size>.next.calls.flat_map(call => {
     if call.result is some(some(:output(from, chunk))) and from == key { chunk[..] } else { [] }
+  })
+}
+
+// The same, from its standard error.
+spec fn errors_from(key: Int) -> [u8] {
+  Children<Size>.next.calls.flat_map(call => {
+    if call.result is some(some(:error(from, chunk))) and from == key { chunk[..] } else { [] }
   })
 }
 
@@ -60,7 +63,9 @@ spec fn has_ended(key: Int, ending: Ending) -> Bool {
 }
 
 spec fn is_own(run: Run, key: Int) -> Bool {
-  run.output.printed == read_from(key) and if run.ending is some(ending) { has_ended(key, ending) }
+  run.output.printed == read_from(key)
+    and run.message.written == errors_from(key)
+    and if run.ending is some(ending) { has_ended(key, ending) }
 }
 
 // Returns the members in the order of `names`. If it fails, the runs in progress are killed.
@@ -69,10 +74,12 @@ pub fn run_all(plan: Plan, names: [Text]) -> List<Member> {
     result.size == names.size and every i in 0..names.size { result[i].name == names[i] }
   }
 
-  // Each member has the output and the ending of the run whose key is its position.
+  // Each member has the output, the message and the ending of the run whose key is its position.
   claim if succeeds {
     every at, member in result {
-      member.output.printed == read_from(at) and has_ended(at, member.ending)
+      member.output.printed == read_from(at)
+        and member.message.written == errors_from(at)
+        and has_ended(at, member.ending)
     }
   }
 
@@ -104,7 +111,7 @@ pub fn run_all(plan: Plan, names: [Text]) -> List<Member> {
     }
   }
 
-  var runs = names.map(name => Run { name, output: Output.new() })
+  var runs = names.map(name => Run { name, output: Output.new(), message: Message.new() })
   var routers = Children<Size>.new(max_queued_bytes: 0)  // The keys are positions in `runs`.
   var timeouts = Timeouts.new(plan.timeout)
   var started = 0, ended = 0
@@ -128,12 +135,12 @@ pub fn run_all(plan: Plan, names: [Text]) -> List<Member> {
 
       match event {
         :output(at, chunk) => runs[at].output.add(chunk)
-        :error(at, chunk) => runs[at].add_message(chunk)
+        :error(at, chunk) => runs[at].message.add(chunk)
         :writable(_) => {}
         :exited(at, result) => {
           runs[at].ending = ending_of(result.status)
           ended += 1
-          log(runs[at].member(), runs[at].message.utf8_lossy().trim())
+          log(runs[at].member())
         }
       }
     }
@@ -173,15 +180,15 @@ fn ending_of(status: exec.ExitStatus) -> Ending {
 }
 
 // A member that completed is still a warning if the router had something to say about it.
-fn log(member: Member, message: Str) {
+fn log(member: Member) {
   var fields: List<(LogLine, LogLine)> = [
     ("member", "{member.name}"),
     ("levels", "{member.output.level_count}"),
   ]
-  if not message.is_empty() { fields.push(("router", "{message}")) }
+  if not member.message.is_empty() { fields.push(("router", "{member.message.text()}")) }
   if member.exclusion() is some(reason) {
     logging.warn(report.explain(reason), fields)
   } else {
-    logging.log(if message.is_empty() { :info } else { :warn }, "completed", fields)
+    logging.log(if member.has_warning() { :warn } else { :info }, "completed", fields)
   }
 }
