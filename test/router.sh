@@ -75,6 +75,34 @@ test ! -s err
 expect_exit 0 ./levelpool tank linear in 5.0011
 expect_all err "$too_long"
 
+# This outlet opens fully in the first metre, so a step is too long only if it goes that low.
+# Draining nearly empty after the flood does nothing to the peak, so it isn't warned of.
+printf '0 0\n1 20\n10 20\n' > steep
+printf '3600 5\n20\n22\n18\n18\n0\n' > in
+expect_exit 0 ./levelpool tank steep in 3
+expect_all out '0 3.000' '3600 4.000' '7200 4.000' '10800 2.000' '14400 0.091' 'END 5'
+test ! -s err
+
+# A long step is warned of if it begins at the largest level as that's printed, and not 1 mm below.
+printf '3600 3\n20\n19.9992\n0\n' > in
+expect_exit 0 ./levelpool tank steep in 3
+expect_all out '0 3.000' '3600 3.000' '7200 0.273' 'END 3'
+expect_all err "$too_long"
+printf '3600 3\n20\n19.9988\n0\n' > in
+expect_exit 0 ./levelpool tank steep in 3
+expect_all out '0 3.000' '3600 2.999' '7200 0.273' 'END 3'
+test ! -s err
+
+# The same goes for one that ends there.
+printf '3600 3\n6\n20\n20.0008\n' > in
+expect_exit 0 ./levelpool tank steep in 0
+expect_all out '0 0.000' '3600 3.000' '7200 3.000' 'END 3'
+expect_all err "$too_long"
+printf '3600 3\n6\n20\n20.0012\n' > in
+expect_exit 0 ./levelpool tank steep in 0
+expect_all out '0 0.000' '3600 3.000' '7200 3.001' 'END 3'
+test ! -s err
+
 # A step that's too long is warned of, and the reservoir can't be drawn below its bottom.
 printf '36000 2\n0\n0\n' > in
 expect_exit 0 ./levelpool tank linear in 5
