@@ -2,6 +2,7 @@
 #
 # A plain version of the router, which prints "SECONDS LEVEL" without rounding. It shares no method
 # with the C: it scans a table from the bottom, and solves each step exactly, with no bisection.
+# On standard error it says whether a step was too long: "at the peak", "elsewhere" or "never".
 { sub(/#.*/, "") }
 FNR == 1 { file++ }
 NF == 0 { next }
@@ -41,10 +42,24 @@ function next_level(volume, from,   low, high, at_low) {
   return low + (high - low) * at_low / (at_low - surplus(volume, from, high))
 }
 
+# The step moves the level by a millimetre or more, and is over twice the response time.
+function is_too_long(from, to) {
+  if ((to - from) ^ 2 < 0.001 ^ 2) return 0
+  return step * (look_up(2, to) - look_up(2, from)) / (look_up(1, to) - look_up(1, from)) > 2
+}
+
 END {
-  h = start + 0
   for (i = 1; i <= flows; i++) {
-    if (i > 1) h = next_level(step * (flow[i - 1] + flow[i]) / 2, h)
-    printf "%d %.9f\n", (i - 1) * step, h
+    at[i] = i == 1 ? start + 0 : next_level(step * (flow[i - 1] + flow[i]) / 2, at[i - 1])
+    printf "%d %.9f\n", (i - 1) * step, at[i]
+    rounded[i] = sprintf("%.3f", at[i]) + 0
+    if (i == 1 || rounded[i] > peak) peak = rounded[i]
   }
+
+  for (i = 2; i <= flows; i++) {
+    if (!is_too_long(at[i - 1], at[i])) continue
+    if (rounded[i - 1] == peak || rounded[i] == peak) at_peak++
+    else elsewhere++
+  }
+  print (at_peak ? "at the peak" : elsewhere ? "elsewhere" : "never") > "/dev/stderr"
 }

@@ -1,19 +1,26 @@
 #!/bin/sh
-# Compares each level that the router prints with model.awk's, on tables of many rows.
+# Compares the router's levels and its warning of a long step with model.awk's, on tables of many rows.
 set -eu
 . "$(dirname "$0")/helpers.sh"
 build_router
 
-# agrees CASE STORAGE OUTFLOW INFLOW START_LEVEL: each level is the model's, to the nearest mm.
+# agrees CASE STORAGE OUTFLOW INFLOW START_LEVEL: each level is the model's, to the nearest mm,
+# and the router warns of a long step exactly when the model has one at the peak.
 agrees() {
   expect_exit 0 ./levelpool "$2" "$3" "$4" "$5"
-  awk -f "$project/test/model.awk" -v start="$5" "$2" "$3" "$4" > expected
+  awk -f "$project/test/model.awk" -v start="$5" "$2" "$3" "$4" > expected 2> long_step
   echo "END $(awk 'END { print NR }' expected)" >> expected
   paste out expected | awk -v name="$1" '
     NF != 4 || $1 != $3 || ($2 - $4) ^ 2 > 0.0005001 ^ 2 {
       print name ": the router and the model differ: " $0
       exit 1
     }'
+
+  cat long_step >> long_steps
+  if [ "$(grep -c 'the step is too long' err)" != "$(grep -c 'at the peak' long_step)" ]; then
+    echo "$1: a step is too long $(cat long_step), but the router said: $(cat err)"
+    exit 1
+  fi
 }
 
 for member in "$project"/example/members/*; do
@@ -56,3 +63,6 @@ draw() {
 for seed in $(seq 200); do
   agrees "seed $seed" storage outflow inflow "$(draw "$seed")"
 done
+
+# Each kind was drawn.
+for kind in 'at the peak' elsewhere never; do expect_text long_steps "$kind"; done
