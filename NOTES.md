@@ -30,4 +30,4 @@
 - The router rounds each level to the nearest millimetre for printing, and carries on from the unrounded one.
 - The router refuses a negative flow, a hydrograph with more or fewer flows than it declares, a starting level outside the storage table, a byte-order mark, and a line of over 255 bytes before its comment.
 - An outflow table that begins above the storage table has to begin with no flow. The level never falls below the storage table's first row.
-- The router warns if a step is over twice the reservoir's response time and moves the level by a millimetre or more, since levels may then overshoot. The member still completes.
+- A step is too long if it's over twice the reservoir's response time and moves the level by a millimetre or more. Any level that prints as the largest counts as the peak for that warning, and the member still completes.

@@ -43,7 +43,7 @@ It prints the time in seconds and the level in metres for each step, and then `E
 | outflow | A level (m) and the outflow (m³/s). The level rises, and the outflow never falls. |
 | hydrograph | First the step in whole seconds and the number of flows, and then each flow (m³/s). |
 
-`#` begins a comment, and the last line needs a line ending too. Tables are interpolated linearly. If a flood rises above one, its last segment is extended, and the router warns of that.
+`#` begins a comment, and the last line needs a line ending too. Tables are interpolated linearly. If a flood rises above one, its last segment is extended, and the router warns of that. It also warns of a step that's so long that levels may overshoot, but only if that step begins or ends at the largest level that it prints.
 
 ## What's proved
 
@@ -67,7 +67,7 @@ The proofs stop at Stet's libraries. They rely on those to list the folder, to l
 
 ## What's only tested
 
-- The C router. Its levels are compared with a separately written model's, on the example and on 200 generated reservoirs, and with answers worked out by hand. Each of its warnings is tested on both sides of its limit, and so are its main refusals. The example's report is compared with the one above.
+- The C router. Its levels and its warning of a long step are compared with a separately written model's, on the example and on 200 generated reservoirs, and with answers worked out by hand. Each of its warnings is tested on both sides of its limit, and so are its main refusals. The example's report is compared with the one above.
 - The router's command line, which names the member's hydrograph, the tables and the starting level.
 - That overdue runs are killed on time, along with what they started, and that the timeouts stand still while the command is suspended.
 - That no more than `--jobs` run at once.

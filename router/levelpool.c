@@ -184,9 +184,11 @@ static int may_overshoot(const struct reservoir *r, double from, double to)
     return fabs(to - from) >= 0.001 && released * r->step > 2 * stored * (1 + 1e-9);
 }
 
+static double in_millimetres(double level) { return floor(level * 1000 + 0.5); }
+
 static void print_level(double seconds, double level)
 {
-    double millimetres = floor(level * 1000 + 0.5);
+    double millimetres = in_millimetres(level);
     if (!(fabs(millimetres) <= MAX_EXACT)) die("the level is too large to give in millimetres");
     printf("%.0f %.3f\n", seconds, millimetres / 1000);
 }
@@ -206,7 +208,7 @@ static void route(struct reservoir *r, const char *hydrograph, double level)
 {
     struct input in = open_input(hydrograph);
     double header[2], count, done, inflow, peak = level;
-    int overshoots = 0;
+    double long_step_top = -HUGE_VAL; /* the highest level that a long step began or ended at */
 
     if (!read_numbers(&in, header, 2) || !is_count(header[0]) || !is_count(header[1]))
         reject(&in, "expected the step in whole seconds, and the number of flows");
@@ -219,7 +221,8 @@ static void route(struct reservoir *r, const char *hydrograph, double level)
         double next_inflow = read_flow(&in);
         double carried = 2 * value_at(r->storage, level) / r->step - value_at(r->outflow, level);
         double next_level = level_for(r, inflow + next_inflow + carried);
-        if (may_overshoot(r, level, next_level)) overshoots = 1;
+        double top = level > next_level ? level : next_level;
+        if (top > long_step_top && may_overshoot(r, level, next_level)) long_step_top = top;
         inflow = next_inflow;
         level = next_level;
         if (level > peak) peak = level;
@@ -230,7 +233,8 @@ static void route(struct reservoir *r, const char *hydrograph, double level)
 
     if (peak > top_of(r->storage) || peak > top_of(r->outflow))
         fputs("levelpool: warning: the level rose above a table, which was extended\n", stderr);
-    if (overshoots)
+    /* A long step away from the peak, as when a dam drains nearly empty, isn't worth a warning. */
+    if (in_millimetres(long_step_top) == in_millimetres(peak))
         fputs("levelpool: warning: the step is too long, so levels may overshoot\n", stderr);
     printf("END %.0f\n", count);
 }
