@@ -251,6 +251,29 @@ test "a warning doesn't change the exit code, and no amount of blank space after
   })
 }
 
+test "the summary counts the excluded members that were already above the crest" {
+  with_tool(() => {
+    add_member("a", prints(low))
+    add_member("b", prints("0 102.000\n60 105.001\n"))
+    add_member("c", prints("0 102.000\n60 105.000\n"))
+    add_member("d", Script { steps: [:stderr(extended), :stdout("0 107.000\nEND 1\n")], code: 1 })
+    result = run_command(arguments)
+    expect result.exit_code == 1
+    expect result.stdout == """
+      member  peak (m)  outcome
+      a        104.000  dry
+      b        105.001  excluded: truncated output, already above the crest
+      c        105.000  excluded: truncated output
+      d        107.000  excluded: failed with exit code 1, already above the crest
+
+      Crest: 105.000 m
+      Spill odds: 0.0% (0 of 1 completed member)
+      Excluded: 3 of 4 members, 2 already above the crest
+
+      """
+  })
+}
+
 type Offset = Int where -3 <= it <= 1  // Millimetres from the crest.
 type Fate = finishes | hangs | fails_at_end | stops_early(u8)
 type Remarks = List<Remark> where it.size <= 3

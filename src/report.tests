@@ -28,7 +28,7 @@ test "the report has each member's peak, the odds and the number excluded" {
 
     Crest: 105.000 m
     Spill odds: 33.3% (1 of 3 completed members)
-    Excluded: 5 of 8 members
+    Excluded: 5 of 8 members, 1 already above the crest
 
     """
 }

@@ -40,7 +40,7 @@ expect_all out \
   '' \
   'Crest: 5.000 m' \
   'Spill odds: 100.0% (1 of 1 completed member)' \
-  'Excluded: 5 of 6 members'
+  'Excluded: 5 of 6 members, 1 already above the crest'
 is_gone sleeper
 
 # If the command itself is stopped, it prints no report and leaves no run behind.
