@@ -350,6 +350,9 @@ test "the report matches a model, for runs that overlap in any way" (ensemble: E
       == warned
     expect result.stdout.contains("({spilling} of {completed} completed")
     expect result.stdout.contains("Excluded: {ensemble.size - completed} of {ensemble.size} ")
+    above = rows.count(row => row.ends_with("already above the crest"))
+    expect lines[rows.size + 4].cut(',').1
+      == if above > 0 { " {above} already above the crest" } else { none }
     expect result.exit_code == if completed == ensemble.size { 0 } else { 1 }
     expect Exec.calls.size == ensemble.size
   })

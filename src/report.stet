@@ -20,7 +20,7 @@ spec fn says_outcome(cell: [u8], member: Member, crest: Level) -> Bool {
         + (if is_warned(member) { ", with a warning" } else { "" })
   } else {
     cell.starts_with("excluded: ")
-      and if printed_above(member, crest) { cell.ends_with(", already above the crest") }
+      and cell.ends_with(", already above the crest") == printed_above(member, crest)
   }
 }
 
@@ -35,12 +35,14 @@ spec fn odds_text(spilling: Int, completed: Int) -> [u8] {
 spec fn summary_text(members: [Member], crest: Level) -> [u8] {
   spilling = members.count(member => is_completed(member) and printed_above(member, crest))
   completed = members.count(member => is_completed(member))
+  above = members.count(member => not is_completed(member) and printed_above(member, crest))
   "\nCrest: {crest} m\nSpill odds: "
     + odds_text(spilling, completed)
     + " ({spilling} of {completed} completed "
     + (if completed == 1 { "member" } else { "members" })
     + ")\nExcluded: {members.size - completed} of {members.size} "
     + (if members.size == 1 { "member" } else { "members" })
+    + (if above > 0 { ", {above} already above the crest" } else { "" })
     + "\n"
     + warnings_text(members)
 }
