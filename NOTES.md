@@ -14,6 +14,7 @@
 5. Every member is run once, and is in the report once, with its own run's result.
 6. A run that overstays its timeout is killed, and doesn't hold up the others.
 7. A completed member that the router warned about is always marked and counted, and no other is.
+8. The summary's counts agree with the rows.
 
 ## Other rules
 - A run that prints all of its output, and then fails or overstays its timeout, is excluded too.

@@ -25,7 +25,7 @@ That prints:
 
 Everything in the members' folder is a member, unless its name begins with a dot. `--jobs N` sets how many run at once (one for each core by default), and `--timeout 90s` how long each may take (60 s by default).
 
-A member is excluded if its run timed out, was killed or failed, or if its output was truncated or garbled. Its row says which, and gives the largest level that it printed before then. Standard error has a log line for each member, with any error or warning from the router.
+A member is excluded if its run timed out, was killed or failed, or if its output was truncated or garbled. Its row says which, and gives the largest level that it printed before then. If that's above the crest, the row says so, and the summary counts such rows, as in `Excluded: 1 of 2 members, 1 already above the crest`. Standard error has a log line for each member, with any error or warning from the router.
 
 A completed member whose log line has a message from the router reads `dry, with a warning` or `spill, with a warning`. If there are any, the report ends with a line such as `Warnings: 2 of 5 completed members (see the log)`. Warnings don't change the odds or the exit code.
 
@@ -60,7 +60,8 @@ For any number of members, whose runs overlap and end in any order:
 - Each run gets a timer with the timeout that was asked for, and is only killed as overdue when that timer says so. The timers themselves are only tested.
 - The report has a row for each member, in the listing's order, with its name, its peak, and whether it spilled, was dry or was excluded.
 - A row says "with a warning" if its member completed, and its own run wrote anything but blank space to standard error. No other completed member's row does.
-- The summary has the right counts of spilling, completed and excluded members, and of those with a warning. Its odds are spilling over completed to the nearest 0.1%, and never round to 0% if a member spilled, or to 100% if one was dry.
+- An excluded member's row ends with "already above the crest" exactly when it printed a level above the crest.
+- The summary has the right counts of spilling, completed and excluded members, of those with a warning, and of those that were already above the crest. Its odds are spilling over completed to the nearest 0.1%, and never round to 0% if a member spilled, or to 100% if one was dry.
 - If the command gets as far as a report, it prints just the report of those runs, against the crest that was given. It then exits with 0 exactly when every member completed, and otherwise with 1. If the report can't be written, it exits with 2.
 
 The proofs stop at Stet's libraries. They rely on those to list the folder, to label each process's output and exit with the key that it was started under, and to kill it when asked. They cover the cells of the report's table, and not how those are lined up. They don't show that the command ends, or that it never panics.
@@ -72,6 +73,6 @@ The proofs stop at Stet's libraries. They rely on those to list the folder, to l
 - That overdue runs are killed on time, along with what they started, and that the timeouts stand still while the command is suspended.
 - That no more than `--jobs` run at once.
 - Reading the options, their defaults, and the order of the names.
-- The reason that a row gives for an exclusion, that no row says "already above the crest" without cause, and all of the log.
+- The reason that a row gives for an exclusion, and all of the log.
 
 It's checked at run time that every run has ended before the report is written. If one hadn't, the command would panic and give no report.

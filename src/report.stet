@@ -83,9 +83,14 @@ fn summary(members: [Member], crest: Level) -> Text {
 
     Crest: {crest} m
     Spill odds: {percentage(tally)} ({tally.spilling} of {tally.completed} completed {noun(tally.completed)})
-    Excluded: {tally.excluded} of {members.size} {noun(members.size)}
+    Excluded: {tally.excluded} of {members.size} {noun(members.size)}{above_crest_note(members, crest)}
     {warnings_line(members, tally.completed)}
     """
+}
+
+fn above_crest_note(members: [Member], crest: Level) -> Text {
+  above = members.count(member => member.exclusion() is not none and member.rose_above(crest))
+  if above == 0 { "" } else { ", {above} already above the crest" }
 }
 
 fn warnings_line(members: [Member], completed: Size) -> Text {
