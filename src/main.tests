@@ -8,7 +8,12 @@ const high = "0 100.000\n60 105.001\nEND 2\n"
 
 with scenarios
 
-fn with_tool(scene: fn()) { scenarios.run(main, autostart: false, scene) }
+// The tables are "s" and "o". What's in them is the router's business.
+const table_bytes = "100 0\n110 50\n"
+
+fn with_tool(scene: fn()) {
+  scenarios.run(main, autostart: false, files: [("s", table_bytes), ("o", table_bytes)], scene)
+}
 
 // Adds a member, and says what the router does with it.
 fn add_member(name: Str, script: Script) {
@@ -271,6 +276,34 @@ test "the summary counts the excluded members that were already above the crest"
       Excluded: 3 of 4 members, 2 already above the crest
 
       """
+  })
+}
+
+test "a table that's changed during a forecast gives no report, but the log is kept" {
+  name = each("s", "o")
+  with_tool(() => {
+    add_member("a", prints(low, 1s))
+    add_member("b", prints(high, 2s))
+    command = start_command("{arguments} --jobs 1")
+    scenarios.wait(2s)
+    write_file(name, table_bytes + "120 900\n")
+    expect command.wait_for_exit(10s) == 2 and command.stdout() == ""
+    expect command.stderr().lines() == [
+      `info: completed member="a" levels=2`,
+      `info: completed member="b" levels=2`,
+      "spillodds: the table \"{name}\" changed during the forecast",
+    ]
+  })
+}
+
+test "a table that can't be read at the start runs nothing" {
+  name = each("s", "o")
+  with_tool(() => {
+    add_member("a", prints(low))
+    scenarios.remove_file(name)
+    expect run_command(arguments)
+      == CommandResult { exit_code: 2, stderr: "spillodds: \"{name}\": no such file or folder\n" }
+    expect Exec.calls.is_empty()
   })
 }
 

@@ -6,6 +6,7 @@ set -eu
 # In this test each member is a shell script, and the router runs it.
 printf '#!/bin/sh\n. "$4"\n' > router
 chmod +x router
+touch s o
 options='--router ./router --storage s --outflow o --start-level 1 --crest 5'
 
 # Waits up to ten seconds for a command to succeed.
