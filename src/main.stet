@@ -31,6 +31,14 @@ Options is cli.Cli {
 const some_excluded: u8 = 1
 const no_report: u8 = 2
 
+// Both tables were read and then read again, and each had the same bytes as before.
+spec fn are_tables_unchanged() -> Bool {
+  reads = io.read.calls
+  reads.size == 4 and every at in 0..2 {
+    reads[at].result is some(first) and reads[at + 2].result is some(again) and again == first
+  }
+}
+
 fn run(options: Options) -> u8 {
   // The runs are of all that's listed, apart from hidden files, with the options that were given.
   claim runner.run_all.calls.size <= 1
@@ -45,6 +53,17 @@ fn run(options: Options) -> u8 {
         identical(path, plan.folder) and names == listed.filter(name => not name.starts_with("."))
       }
   }
+
+  // The tables are read before the first run and after the last, and the report depends on that.
+  claim before runner.run_all(_, _) { io.read.calls.size == 2 and io.read never failed }
+  claim before io.read(path, _) {
+    identical(
+      path,
+      if io.read.calls.size % 2 == 0 { options.storage.path() } else { options.outflow.path() },
+    ) and (io.read.calls.size < 2 or runner.run_all returned _)
+  }
+
+  claim before io.write_stdout(_) { are_tables_unchanged() }
 
   // What's printed is the report of those runs, against the crest that was given.
   claim before report.text(members, crest) {

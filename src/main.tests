@@ -424,3 +424,53 @@ test "being suspended changes nothing in the report" (work: Work, pauses: Suspen
     expect lines[1..lines.size - 4].join("\n") == rows.join("\n")
   })
 }
+
+// What happens to a table during a forecast. The last two leave its bytes as they were.
+type Edit = one_byte(u8) | cut(u8) | longer | removed | rewritten | undone
+
+fn edit_table(name: Str, change: Edit) {
+  var bytes = copy table_bytes.bytes
+  match change {
+    :one_byte(at) => bytes[Int(at) % bytes.size] = 0xff
+    :cut(at) => bytes.truncate(Int(at) % bytes.size)
+    :longer => bytes.push('\n')
+    :removed => return scenarios.remove_file(name)
+    :rewritten => {}
+    :undone => {
+      write_file(name, "")
+      scenarios.wait(100ms)
+    }
+  }
+
+  write_file(name, bytes)
+}
+
+test "there's a report exactly when both tables end as they began" (
+  storage: Edit,
+  outflow: Edit,
+  when: u8,
+  jobs: u8,
+) {
+  with_tool(() => {
+    add_member("a", prints(low, 1s))
+    add_member("b", prints(high, 1s))
+    add_member("c", prints(low, 24h))
+    command = start_command("{arguments} --timeout 3s --jobs {jobs % 3 + 1}")
+    scenarios.wait(100ms + 10ms * Int(when))
+    edit_table("s", storage)
+    edit_table("o", outflow)
+    code = command.wait_for_exit(10s)
+
+    is_storage_same = storage is :rewritten | :undone
+    is_outflow_same = outflow is :rewritten | :undone
+    if is_storage_same and is_outflow_same {
+      expect code == 1 and command.stdout().contains("50.0% (1 of 2 completed members)")
+    } else {
+      expect code == 2 and command.stdout() == ""
+    }
+
+    expect command.stderr().contains(`"s"`) == not is_storage_same
+    expect command.stderr().contains(`"o"`) == not is_outflow_same
+    expect command.stderr().count("member=") == 3
+  })
+}
