@@ -3,7 +3,6 @@
 ## Open questions
 - **A run that passes the crest and is then cut short.** SPEC.md says both that a member spills exactly when its peak rises above the crest, and that a member whose run was cut short is excluded. Here it's excluded, as the odds are over completed members only. Since that can understate the odds, the report marks such a member as "already above the crest".
 - **A flood that rises above the top of a table.** SPEC.md is silent. If the router stopped there, the largest floods would be excluded from the odds. So it extends the table's last segment and warns, and the member completes.
-- **A table that's replaced during a forecast.** SPEC.md is silent. Each run reads the tables for itself, so earlier members use the old one and later members the new, with no warning. Replacing the example's storage table partway took its odds from 80% to 20%. The command could instead copy the tables first, or give no report if one has changed.
 - **Mistaken inputs that look valid.** A backup such as `m5.txt~` is a member, so it counts twice in the odds. A table has no row count, so one that's cut at the end of a line passes for a shorter one. A crest far above the tables, such as 1050 for 105.0, gives 0.0%. Each could be refused or warned of, though that might refuse a real input too.
 
 ## Rules that must always hold
@@ -15,6 +14,7 @@
 6. A run that overstays its timeout is killed, and doesn't hold up the others.
 7. A completed member that the router warned about is always marked and counted, and no other is.
 8. The summary's counts agree with the rows.
+9. No report is printed if a table differs at the end from what it was at the start.
 
 ## Other rules
 - A run that prints all of its output, and then fails or overstays its timeout, is excluded too.
@@ -28,6 +28,7 @@
 - Anything but blank space on a run's standard error is a warning, even if it came from a script that wraps the router.
 - If nobody is reading the log, as under a pager, the runs carry on. The waiting lines are written when a later member ends, and all of them come before the report.
 - If the router can't be started, even for one member, as when `--jobs` needs more open files than the system allows, or if the folder has no members, there's no report. Stopping the command kills its runs, and gives no report either.
+- A table that's a pipe is refused, since it can't be read twice. If both tables have changed by the end, both are named.
 - The router rounds each level to the nearest millimetre for printing, and carries on from the unrounded one.
 - The router refuses a negative flow, a hydrograph with more or fewer flows than it declares, a starting level outside the storage table, a byte-order mark, and a line of over 255 bytes before its comment.
 - An outflow table that begins above the storage table has to begin with no flow. The level never falls below the storage table's first row.

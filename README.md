@@ -29,6 +29,8 @@ A member is excluded if its run timed out, was killed or failed, or if its outpu
 
 A completed member whose log line has a message from the router reads `dry, with a warning` or `spill, with a warning`. If there are any, the report ends with a line such as `Warnings: 2 of 5 completed members (see the log)`. Warnings don't change the odds or the exit code.
 
+Both tables are read before the first run, and again after the last. If one can't be read at the start, nothing is run. If its bytes differ at the end, or it can no longer be read, the log is written but there's no report. Either way, a message names the table. A change that's undone before the end goes unnoticed.
+
 The exit code is 0 if every member completed, 1 if any was excluded, and 2 if there's no report.
 
 ## The router and its files
@@ -62,15 +64,17 @@ For any number of members, whose runs overlap and end in any order:
 - A row says "with a warning" if its member completed, and its own run wrote anything but blank space to standard error. No other completed member's row does.
 - An excluded member's row ends with "already above the crest" exactly when it printed a level above the crest.
 - The summary has the right counts of spilling, completed and excluded members, of those with a warning, and of those that were already above the crest. Its odds are spilling over completed to the nearest 0.1%, and never round to 0% if a member spilled, or to 100% if one was dry.
+- Nothing is run until both tables have been read. A report is only printed if both were read again after the last run, and gave the same bytes. If they did, it's never refused for a changed table.
 - If the command gets as far as a report, it prints just the report of those runs, against the crest that was given. It then exits with 0 exactly when every member completed, and otherwise with 1. If the report can't be written, it exits with 2.
 
-The proofs stop at Stet's libraries. They rely on those to list the folder, to label each process's output and exit with the key that it was started under, and to kill it when asked. They cover the cells of the report's table, and not how those are lined up. They don't show that the command ends, or that it never panics.
+The proofs stop at Stet's libraries. They rely on those to list the folder, to read the tables, to label each process's output and exit with the key that it was started under, and to kill it when asked. They cover the cells of the report's table, and not how those are lined up. They don't show that the command ends, or that it never panics.
 
 ## What's only tested
 
 - The C router. Its levels and its warning of a long step are compared with a separately written model's, on the example and on 200 generated reservoirs, and with answers worked out by hand. Each of its warnings is tested on both sides of its limit, and so are its main refusals. The example's report is compared with the one above.
 - The router's command line, which names the member's hydrograph, the tables and the starting level.
 - That overdue runs are killed on time, along with what they started, and that the timeouts stand still while the command is suspended.
+- The message that names a changed or unreadable table, and that the log is still written.
 - That no more than `--jobs` run at once.
 - Reading the options, their defaults, and the order of the names.
 - The reason that a row gives for an exclusion, and all of the log.

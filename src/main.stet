@@ -7,6 +7,7 @@ import ./odds { is_completed }
 import ./output { Level }
 import ./report
 import ./runner { Jobs, Timeout }
+import ./tables { Table }
 
 // Routes each member of an inflow ensemble through a reservoir, and reports the odds of a spill.
 data Options {
@@ -31,10 +32,12 @@ Options is cli.Cli {
 const some_excluded: u8 = 1
 const no_report: u8 = 2
 
+data TablesChanged { changes: List<LogLine> }
+
 // Both tables were read and then read again, and each had the same bytes as before.
 spec fn are_tables_unchanged() -> Bool {
   reads = io.read.calls
-  reads.size == 4 and every at in 0..2 {
+  Table.read never failed and reads.size == 4 and every at in 0..2 {
     reads[at].result is some(first) and reads[at + 2].result is some(again) and again == first
   }
 }
@@ -56,14 +59,18 @@ fn run(options: Options) -> u8 {
 
   // The tables are read before the first run and after the last, and the report depends on that.
   claim before runner.run_all(_, _) { io.read.calls.size == 2 and io.read never failed }
+  claim before io.read(_, _) { io.read.calls.size < 2 or runner.run_all returned _ }
   claim before io.read(path, _) {
-    identical(
-      path,
-      if io.read.calls.size % 2 == 0 { options.storage.path() } else { options.outflow.path() },
-    ) and (io.read.calls.size < 2 or runner.run_all returned _)
+    if Table.read never failed {
+      identical(
+        path,
+        if io.read.calls.size % 2 == 0 { options.storage.path() } else { options.outflow.path() },
+      )
+    }
   }
 
   claim before io.write_stdout(_) { are_tables_unchanged() }
+  claim if fails TablesChanged(_) { not are_tables_unchanged() }
 
   // What's printed is the report of those runs, against the crest that was given.
   claim before report.text(members, crest) {
@@ -102,13 +109,19 @@ fn run(options: Options) -> u8 {
     timeout: options.timeout,
   }
 
+  storage = Table.read(plan.storage)
+  outflow = Table.read(plan.outflow)
   var log = Backlog.new()
   members = with Log = edit log { runner.run_all(plan, names) } catch e {
     log.finish()
     fail e
   }
 
+  // The log's reader may take any time to finish, so look at the tables first.
+  changes = [storage.change(), outflow.change()].filter_map(change => change)
   log.finish()
+  if not changes.is_empty() { fail TablesChanged { changes } }
+
   io.write_stdout(report.text(members, options.crest))
   if members.all(member => member.exclusion() is none) { 0 } else { some_excluded }
 }
@@ -129,6 +142,10 @@ fn main() -> u8 {
       io.Error(cause) => io.report(no_report, "spillodds: {cause}")
       runner.CannotRun(cause) =>
         io.report(no_report, "spillodds: can't run {options.router.text()}: {cause.reason}")
+      TablesChanged(cause) => {
+        for change in cause.changes { Log.line("spillodds: {change}") }
+        no_report
+      }
     }
   }
 }

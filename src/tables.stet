@@ -1,0 +1,18 @@
+// Notices if one of the reservoir's tables has changed. Each run reads them for itself, so a change
+// would mix two reservoirs in one forecast. What their bytes mean is the router's business.
+import io
+
+pub type Table { path: Path, bytes: List<u8> }
+
+pub fn Table.read(path: Path) -> Table {
+  // Reading a pipe could wait forever, and would leave nothing in it for the router.
+  if io.stat(path)?.kind is :pipe { fail io.error(path, :not_file) }
+  Table { path, bytes: io.read(path) }
+}
+
+// Reads the table again. Returns none if it's as it was, and otherwise says what's wrong.
+pub fn Table.change(self) -> LogLine? {
+  now = Table.read(@path) catch e { return "a table can no longer be read: {e}" }
+  if now.bytes == @bytes { return none }
+  "the table {quoted_line(@path.display())} changed during the forecast"
+}
