@@ -49,6 +49,29 @@ test "each member is run once, and reported in order of name, whichever ends fir
   })
 }
 
+test "an editor's backup isn't a member, even if it's alone" {
+  with_tool(() => {
+    add_member("a~", prints(low))
+    expect run_command(arguments)
+      == CommandResult { exit_code: 2, stderr: "spillodds: there are no members in in\n" }
+
+    add_member("a", prints(low))
+    add_member("b~c", prints(high))
+    result = run_command(arguments)
+    expect result.exit_code == 0 and Exec.calls.size == 2
+    expect result.stdout == """
+      member  peak (m)  outcome
+      a        104.000  dry
+      b~c      105.001  spill
+
+      Crest: 105.000 m
+      Spill odds: 50.0% (1 of 2 completed members)
+      Excluded: 0 of 2 members
+
+      """
+  })
+}
+
 test "names are in byte order, and not by number or regardless of case" {
   with_tool(() => {
     for name in ["m9", "a", "m10", "Z"] { add_member(name, prints(low)) }
