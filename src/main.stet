@@ -34,6 +34,9 @@ const no_report: u8 = 2
 
 data TablesChanged { changes: List<LogLine> }
 
+// It's neither hidden nor an editor's backup.
+spec fn is_member(name: [u8]) -> Bool { name.first() != '.' and name.last() != '~' }
+
 // Both tables were read and then read again, and each had the same bytes as before.
 spec fn are_tables_unchanged() -> Bool {
   reads = io.read.calls
@@ -43,7 +46,7 @@ spec fn are_tables_unchanged() -> Bool {
 }
 
 fn run(options: Options) -> u8 {
-  // The runs are of all that's listed, apart from hidden files, with the options that were given.
+  // The runs are of all the members that are listed, with the options that were given.
   claim runner.run_all.calls.size <= 1
   claim before runner.run_all(plan, names) {
     plan.timeout == options.timeout
@@ -53,7 +56,7 @@ fn run(options: Options) -> u8 {
       and identical(plan.outflow, options.outflow.path())
       and identical(plan.folder, options.members.path())
       and any io.list_names(path) returned listed {
-        identical(path, plan.folder) and names == listed.filter(name => not name.starts_with("."))
+        identical(path, plan.folder) and names == listed.filter(name => is_member(name))
       }
   }
 
@@ -89,7 +92,7 @@ fn run(options: Options) -> u8 {
       }
     } else {
       result == 2
-        and any io.list_names(_) returned listed { listed.all(name => name.starts_with(".")) }
+        and any io.list_names(_) returned listed { not listed.any(name => is_member(name)) }
     }
   }
 
