@@ -3,7 +3,7 @@
 ## Open questions
 - **A run that passes the crest and is then cut short.** SPEC.md says both that a member spills exactly when its peak rises above the crest, and that a member whose run was cut short is excluded. Here it's excluded, as the odds are over completed members only. Since that can understate the odds, the report marks such a member as "already above the crest".
 - **A flood that rises above the top of a table.** SPEC.md is silent. If the router stopped there, the largest floods would be excluded from the odds. So it extends the table's last segment and warns, and the member completes.
-- **Mistaken inputs that look valid.** A backup such as `m5.txt~` is a member, so it counts twice in the odds. A table has no row count, so one that's cut at the end of a line passes for a shorter one. A crest far above the tables, such as 1050 for 105.0, gives 0.0%. Each could be refused or warned of, though that might refuse a real input too.
+- **Mistaken inputs that look valid.** A table has no row count, so one that's cut at the end of a line passes for a shorter one. A crest far above the tables, such as 1050 for 105.0, gives 0.0%. Each could be refused or warned of, though that might refuse a real input too.
 
 ## Rules that must always hold
 1. The spill odds are the spilling members divided by the completed members, and the report says how many members were excluded.

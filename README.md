@@ -23,7 +23,7 @@ That prints:
     Spill odds: 80.0% (4 of 5 completed members)
     Excluded: 0 of 5 members
 
-Everything in the members' folder is a member, unless its name begins with a dot. `--jobs N` sets how many run at once (one for each core by default), and `--timeout 90s` how long each may take (60 s by default).
+Everything in the members' folder is a member, unless its name begins with a dot or ends in `~`. Any other copy, such as `m1.txt.bak`, is a member and counts in the odds. `--jobs N` sets how many run at once (one for each core by default), and `--timeout 90s` how long each may take (60 s by default).
 
 A member is excluded if its run timed out, was killed or failed, or if its output was truncated or garbled. Its row says which, and gives the largest level that it printed before then. If that's above the crest, the row says so, and the summary counts such rows, as in `Excluded: 1 of 2 members, 1 already above the crest`. Standard error has a log line for each member, with any error or warning from the router.
 
@@ -58,7 +58,7 @@ For any bytes that a run prints, in chunks of any size:
 
 For any number of members, whose runs overlap and end in any order:
 
-- Each name that the folder's listing gives, unless it begins with a dot, is started once. Its result has all the output that was read from its own run, none from any other, and its own run's ending.
+- Each name that the folder's listing gives, unless it begins with a dot or ends in `~`, is started once, and no other is. Its result has all the output that was read from its own run, none from any other, and its own run's ending.
 - Each run gets a timer with the timeout that was asked for, and is only killed as overdue when that timer says so. The timers themselves are only tested.
 - The report has a row for each member, in the listing's order, with its name, its peak, and whether it spilled, was dry or was excluded.
 - A row says "with a warning" if its member completed, and its own run wrote anything but blank space to standard error. No other completed member's row does.

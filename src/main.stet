@@ -97,7 +97,8 @@ fn run(options: Options) -> u8 {
   }
 
   folder = options.members.path()
-  names = io.list_names(folder).filter(name => not name.starts_with("."))
+  names =
+    io.list_names(folder).filter(name => not name.starts_with(".") and not name.ends_with("~"))
   if names.is_empty() {
     return io.report(no_report, "spillodds: there are no members in {options.members}")
   }
