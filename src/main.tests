@@ -103,6 +103,17 @@ test "the default timeout is 60 s" {
   })
 }
 
+test "with a timeout of an hour, a run may take 59 minutes, and is killed at 60" {
+  with_tool(() => {
+    add_member("a", prints(low, 59m))
+    add_member("b", prints(low, 61m))
+    began = Clock.monotonic()
+    report = run_command("{arguments} --jobs 2 --timeout 1h").stdout
+    expect 60m <= Clock.monotonic() - began < 60m + 1s
+    expect report.contains("a        104.000  dry\nb              -  excluded: timed out\n")
+  })
+}
+
 test "by default, one member runs at once for each core" {
   cores = each(1, 2, 3)
   with_tool(() => {
