@@ -59,7 +59,7 @@ For any bytes that a run prints, in chunks of any size:
 For any number of members, whose runs overlap and end in any order:
 
 - Each name that the folder's listing gives, unless it begins with a dot or ends in `~`, is started once, and no other is. Its result has all the output that was read from its own run, none from any other, and its own run's ending.
-- Each run gets a timer with the timeout that was asked for, and is only killed as overdue when that timer says so. The timers themselves are only tested.
+- Each run gets a timer with the timeout that was asked for, and is only killed as overdue when that timer says so. No timer expires before the time that its own run was watched reaches that timeout. How watched time follows the clock, and that the timers are looked at promptly, are only tested.
 - The report has a row for each member, in the listing's order, with its name, its peak, and whether it spilled, was dry or was excluded.
 - A row says "with a warning" if its member completed, and its own run wrote anything but blank space to standard error. No other completed member's row does.
 - An excluded member's row ends with "already above the crest" exactly when it printed a level above the crest.

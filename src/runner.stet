@@ -97,6 +97,7 @@ pub fn run_all(plan: Plan, names: [Text]) -> List<Member> {
   }
 
   claim if succeeds { Timeouts.start.calls.size == names.size }
+  claim before Timeouts.next_expired(timer) { timer.limit == plan.timeout }
   claim before Children<Size>.stop(_, key) {
     last Timeouts.next_expired returned some(expired) and expired == key
   }

@@ -14,6 +14,10 @@ pub type Timeouts {
   watched: Duration = 0s,
   timers: Deque<Timer> = Deque(),  // Oldest first. They have one limit, so they expire in order.
 }
+  // Time is never counted faster than it passes.
+  claim every method {
+    @watched - old @watched <= max(@last_look - old @last_look, 0s)
+  }
 
 pub fn Timeouts.new(limit: Duration) -> Timeouts {
   Timeouts { limit, last_look: Clock.monotonic() }
@@ -27,12 +31,25 @@ fn Timeouts.look(edit self) {
 
 // The run with this key has just started.
 pub fn Timeouts.start(edit self, key: Size) {
+  // Its timer begins at zero, and the others are left alone.
+  claim @timers.into_list() == (old @timers).into_list() + [Timer { key, began: @watched }]
+
   @look()
   @timers.push_back(Timer { key, began: @watched })
 }
 
 // Gives each key once, when its time is up, even if its run has already ended.
 pub fn Timeouts.next_expired(edit self) -> Size? {
+  // No timer expires before its own watched time reaches the limit, and the oldest does then.
+  claim result
+    == if (old @timers).first() is some(timer) and @watched - timer.began >= old @limit {
+      timer.key
+    } else {
+      none
+    }
+
+  claim @timers.into_list() == (old @timers).into_list()[if result is none { 0 } else { 1 }..]
+
   @look()
   oldest = try @timers.first()
   if @watched - oldest.began < @limit { return none }
