@@ -1,9 +1,7 @@
 # Notes
 
 ## Open questions
-- **A run that passes the crest and is then cut short.** SPEC.md says both that a member spills exactly when its peak rises above the crest, and that a member whose run was cut short is excluded. Here it's excluded, as the odds are over completed members only. Since that can understate the odds, the report marks such a member as "already above the crest".
-- **A flood that rises above the top of a table.** SPEC.md is silent. If the router stopped there, the largest floods would be excluded from the odds. So it extends the table's last segment and warns, and the member completes.
-- **Mistaken inputs that look valid.** A table has no row count, so one that's cut at the end of a line passes for a shorter one. A crest far above the tables, such as 1050 for 105.0, gives 0.0%. Each could be refused or warned of, though that might refuse a real input too.
+- **Swapped tables, on a reservoir that starts empty.** With the example's tables swapped and `--start-level 90`, the level never moves by a millimetre, so the router has nothing to warn of, and the report is a plain 0.0%. From 90.001 up, every row is marked. The router could also warn when a long step at the peak moves the level by less, though that would mark some reservoirs that are simply at rest.
 
 ## Rules that must always hold
 1. The spill odds are the spilling members divided by the completed members, and the report says how many members were excluded.
@@ -17,6 +15,11 @@
 9. No report is printed if a table differs at the end from what it was at the start.
 
 ## Other rules
+- A run that passes the crest and is then cut short is excluded, and doesn't count as a spill.
+- A member whose flood rises above a table completes, on the extended table.
+- A table that's cut at the end of a line is just a shorter table.
+- The crest isn't checked against the tables.
+- A level that's spelled `1e2` or `+1` is read as its value.
 - A run that prints all of its output, and then fails or overstays its timeout, is excluded too.
 - A run's timeout counts from its own start. The run is then killed at once, with any processes that it started.
 - When a run exits, anything that it left running is killed at once. So a script that wraps the router has to wait for its own filters, or members may be excluded as truncated. `levelpool "$@" | tee log` does, and `exec > >(tee log)` doesn't.

@@ -46,6 +46,8 @@ test "output that the router wouldn't print is garbled" {
 test parse_line {
   "60 -0.001"               => :level(-0.001)
   "60 105.0010"             => :level(105.001)
+  "60 1e2"                  => :level(100)
+  "60 +1"                   => :level(1)
   "END 21"                  => :end(21)
   "END  21"                 => :unreadable
   "END 21 "                 => :unreadable
