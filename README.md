@@ -77,6 +77,6 @@ The proofs stop at Stet's libraries. They rely on those to list the folder, to r
 - The message that names a changed or unreadable table, and that the log is still written.
 - That no more than `--jobs` run at once.
 - Reading the options, their defaults, and the order of the names.
-- The reason that a row gives for an exclusion, and all of the log.
+- The reason that a row gives for an exclusion, that such a row is never marked with a warning, and all of the log.
 
 It's checked at run time that every run has ended before the report is written. If one hadn't, the command would panic and give no report.
