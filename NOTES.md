@@ -1,7 +1,7 @@
 # Notes
 
 ## Open questions
-- **Swapped tables, on a reservoir that starts empty.** With the example's tables swapped and `--start-level 90`, the level never moves by a millimetre, so the router has nothing to warn of, and the report is a plain 0.0%. From 90.001 up, every row is marked. The router could also warn when a long step at the peak moves the level by less, though that would mark some reservoirs that are simply at rest.
+- **A run that's cut exactly at an END line, and still exits with 0.** Cutting a run short must never narrow a range. But a run that prints more after its END line is excluded as garbled, and if just that extra part is lost, it can't be told from a healthy run. It then completes, and may be clear. The router never prints after END, so this is left as it is.
 
 ## Rules that must always hold
 1. The spill odds are the spilling members divided by the completed members, and the report says how many members were excluded.
@@ -13,6 +13,10 @@
 7. A completed member that the router warned about is always marked and counted, and no other is.
 8. The summary's counts agree with the rows.
 9. No report is printed if a table differs at the end from what it was at the start.
+10. Cutting any run short, or killing it, never raises the low end of an outlook's range or lowers its high end.
+11. The crest's `end` row has the summary's spill odds, and the odds never fall with a later hour or rise with a higher level.
+12. Asking for an outlook changes nothing in the rest of the report, the log or the exit code.
+13. Memory doesn't grow with the length of a run's output.
 
 ## Other rules
 - A run that passes the crest and is then cut short is excluded, and doesn't count as a spill.
@@ -36,3 +40,8 @@
 - The router refuses a negative flow, a hydrograph with more or fewer flows than it declares, a starting level outside the storage table, a byte-order mark, and a line of over 255 bytes before its comment.
 - An outflow table that begins above the storage table has to begin with no flow. The level never falls below the storage table's first row.
 - A step is too long if it's over twice the reservoir's response time and moves the level by a millimetre or more. Any level that prints as the largest counts as the peak for that warning, and the member still completes.
+- Swapped tables on a reservoir that starts empty get no warning, since the level never moves by a millimetre.
+- An item of `--hours` is digits alone, so `012` is 12, and `+12`, `12.0` and `1e1` are refused. Neither list may have blank space in it.
+- The outlook counts the same lines as the peak does, even those after a garbled line or an END line. Their times decide, whatever their order, and are exact however many digits they have.
+- If a member printed several levels with one time, it's above by that time if any of them is higher.
+- An "Earliest" line shows a member's name as its row does, and doesn't mention a warning.
