@@ -29,6 +29,8 @@ A member is excluded if its run timed out, was killed or failed, or if its outpu
 
 A completed member whose log line has a message from the router reads `dry, with a warning` or `spill, with a warning`. If there are any, the report ends with a line such as `Warnings: 2 of 5 completed members (see the log)`. Warnings don't change the odds or the exit code.
 
+Swapped tables can go unnoticed, so check which is `--storage` and which is `--outflow`. They often draw a warning, but not if the reservoir starts empty: with the example's tables swapped and `--start-level 90`, the report is a plain 0.0%.
+
 Both tables are read before the first run, and again after the last. If one can't be read at the start, nothing is run. If its bytes differ at the end, or it can no longer be read, the log is written but there's no report. Either way, a message names the table. A change that's undone before the end goes unnoticed.
 
 The exit code is 0 if every member completed, 1 if any was excluded, and 2 if there's no report.

@@ -30,6 +30,11 @@ expect_exit 0 "$PROGRAM" --router ./levelpool --storage outflow.txt --outflow st
 test "$(grep -c '  dry, with a warning$' out)" = 5
 expect_text out 'Warnings: 5 of 5 completed members (see the log)'
 
+# On a reservoir that starts empty, they go unnoticed, as README.md says.
+expect_exit 0 "$PROGRAM" --router ./levelpool --storage outflow.txt --outflow storage.txt \
+  --start-level 90 --crest 105 members
+test "$(grep -c '  dry$' out)" = 5
+
 # The wettest hydrograph is cut off before its flood, so it mustn't pass for a dry one.
 head -n 5 members/m5.txt > members/m6.txt
 expect_exit 1 forecast members
