@@ -1,10 +1,16 @@
 import ./message { Message }
 import ./odds { Ending, Member }
-import ./output { Output }
+import ./output { Level, Output }
+import ./query { Hour, Hours, Levels, Query }
 
 // A member whose run printed this.
 pub fn member(printed: Str, ending: Ending = :exited(0), name: Str = "m") -> Member {
-  var read = Output.new()
+  var read = Output.new(Frozen.of(Query.empty()))
   read.add(printed)
   Member { name, ending, output: read, message: Message.new() }
+}
+
+// Asks about these levels and hours, with the crest at 105 m.
+pub fn asking(levels: [Level], hours: [Hour]) -> Frozen<Query> {
+  Frozen.of(Query.new(105, [Levels { items: levels }], [Hours { items: hours }]))
 }

@@ -5,6 +5,7 @@ import io
 import ./backlog { Backlog }
 import ./odds { is_completed }
 import ./output { Level }
+import ./query { Query }
 import ./report
 import ./runner { Jobs, Timeout }
 import ./tables { Table }
@@ -111,6 +112,7 @@ fn run(options: Options) -> u8 {
     folder,
     jobs: options.jobs else cores.count(),
     timeout: options.timeout,
+    query: Frozen.of(Query.empty()),
   }
 
   storage = Table.read(plan.storage)

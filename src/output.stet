@@ -3,6 +3,9 @@
 // summary is kept, so a run that prints without end can't use up memory.
 must only panic explicitly
 
+import ./query { Query }
+import ./timeline { Time, Timeline }
+
 // Metres above the datum, exact to the millimetre.
 pub type Level = Decimal(3)
 
@@ -20,6 +23,12 @@ fn parse_line(line: [u8]) -> Line {
   if first == "END" { return :end(second.parse_digits(10) else return :unreadable) }
   if first.is_empty() or not first.bytes.all(byte => byte.is_digit()) { return :unreadable }
   :level(Level.read(second) else return :unreadable)
+}
+
+// The time on a line that has a level.
+fn time_of(line: [u8]) -> Time {
+  digits = line.cut(' ').0.utf8() else panic("a time is digits")
+  Time.parse_decimal(digits) else panic("a time is digits")
 }
 
 spec fn are_digits(bytes: [u8]) -> Bool {
@@ -113,6 +122,7 @@ pub type Output {
   pub readonly printed: ProofOnly<List<u8>> = proof_only([]),
   pub readonly peak: Level? = none,
   pub readonly level_count: Size = 0,
+  pub readonly timeline: Timeline,
   lines_extent: Extent = :truncated,  // Of the whole lines alone.
   line: List<u8> = [],                // The unfinished line, or enough to show that it's too long.
 }
@@ -123,10 +133,10 @@ pub type Output {
   claim @line.size == min(unfinished_line(@printed).size, max_line_bytes + 1)
   claim @line.size > max_line_bytes or @line == unfinished_line(@printed)
 
-pub fn Output.new() -> Output {
+pub fn Output.new(query: Frozen<Query>) -> Output {
   claim result.printed.size == 0
 
-  Output {}
+  Output { timeline: Timeline.new(query) }
 }
 
 pub fn Output.add(edit self, chunk: [u8]) {
@@ -145,7 +155,6 @@ fn Output.add_byte(edit self, byte: u8) {
   }
 
   line = parse_line(@line)
-  @line.clear()
   @lines_extent = match line {
     :level(_) if @lines_extent is :truncated => :truncated
     :end(count) if @lines_extent is :truncated and 0 < count == @level_count => :whole
@@ -155,7 +164,10 @@ fn Output.add_byte(edit self, byte: u8) {
   if line is :level(level) {
     @level_count += 1
     @peak = max(@peak else level, level)
+    if not @timeline.query.is_empty() { @timeline.add(time_of(@line), level) }
   }
+
+  @line.clear()
 }
 
 pub fn Output.extent(self) -> Extent {

@@ -1,5 +1,5 @@
 fn read_all(bytes: [u8]) -> Output {
-  var output = Output.new()
+  var output = Output.new(Frozen.of(Query.empty()))
   output.add(bytes)
   output
 }
@@ -86,7 +86,7 @@ test "any levels are read back, in chunks of any size" (first: i32, rest: List<i
   }
 
   text.add("END {millimetres.size}\n")
-  var output = Output.new()
+  var output = Output.new(Frozen.of(Query.empty()))
   for chunk in text.bytes.chunks(Int(size) + 1) { output.add(chunk) }
   expect output.extent() == :whole and output.peak?.units == millimetres.max()
 }

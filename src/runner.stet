@@ -7,6 +7,7 @@ import tasks
 import ./message { Message }
 import ./odds { Ending, Member }
 import ./output { Level, Output }
+import ./query { Query }
 import ./report
 import ./timeouts { Timeouts }
 
@@ -21,6 +22,7 @@ pub data Plan {
   folder: Path,  // It holds each member's hydrograph.
   jobs: Jobs,
   timeout: Timeout,
+  query: Frozen<Query>,
 }
 
 // The router couldn't be run. That's no fault of a member's, so it doesn't exclude one.
@@ -112,7 +114,7 @@ pub fn run_all(plan: Plan, names: [Text]) -> List<Member> {
     }
   }
 
-  var runs = names.map(name => Run { name, output: Output.new(), message: Message.new() })
+  var runs = names.map(name => Run { name, output: Output.new(plan.query), message: Message.new() })
   var routers = Children<Size>.new(max_queued_bytes: 0)  // The keys are positions in `runs`.
   var timeouts = Timeouts.new(plan.timeout)
   var started = 0, ended = 0
