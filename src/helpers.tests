@@ -4,8 +4,13 @@ import ./output { Level, Output }
 import ./query { Hour, Hours, Levels, Query }
 
 // A member whose run printed this.
-pub fn member(printed: Str, ending: Ending = :exited(0), name: Str = "m") -> Member {
-  var read = Output.new(Frozen.of(Query.empty()))
+pub fn member(
+  printed: Str,
+  ending: Ending = :exited(0),
+  name: Str = "m",
+  query: Frozen<Query> = Frozen.of(Query.empty()),
+) -> Member {
+  var read = Output.new(query)
   read.add(printed)
   Member { name, ending, output: read, message: Message.new() }
 }

@@ -131,7 +131,7 @@ pub fn explain(reason: Exclusion) -> LogLine {
   }
 }
 
-fn percentage(tally: Tally) -> Text {
+pub fn percentage(tally: Tally) -> Text {
   claim result == odds_text(tally.spilling, tally.completed)
 
   // The harm would be to print that there's no risk, if a member spilled or none completed.
