@@ -1,4 +1,5 @@
-// Writes the outlook: for each level, the odds of being above it by each hour, and at the end.
+// Writes the outlook: for each level, the odds of being above it by each hour and at the end,
+// and then the member that was above it soonest.
 import unicode
 import ./odds { Member, Tally }
 import ./output { Level }
@@ -45,12 +46,16 @@ pub fn text(members: [Member], query: Query) -> Text {
 
   deadlines = query.hours.map(hour => Deadline.hour(hour)) + [:end]
   var rows: List<List<Text>> = [["level (m)", "by (h)", "above", "odds", "range over all members"]]
+  var earliest_lines = List<List<Text>>()
   for level in query.levels {
     standings = members.map(member => Standing.of(member, level))
     for deadline in deadlines { rows.push(row(standings, level, deadline)) }
+    earliest_lines.push([earliest_line(members, level, earliest(standings))])
   }
 
-  "\n" + unicode.format_table(rows, [:right, :right, :right, :right])
+  // The lines are a table of one column, which makes their names as safe to print as the report's.
+  odds_table = unicode.format_table(rows, [:right, :right, :right, :right])
+  "\n{odds_table}\n{unicode.format_table(earliest_lines, [])}"
 }
 
 fn row(standings: [Standing], level: Level, deadline: Deadline) -> List<Text> {
@@ -70,4 +75,33 @@ fn row(standings: [Standing], level: Level, deadline: Deadline) -> List<Text> {
 // It's rounded and worded as the spill odds are.
 fn share(count: Size, total: Size) -> Text {
   report.percentage(Tally { spilling: count, completed: total, excluded: 0 })
+}
+
+// The member at this position in the report was above a level at this time.
+data Crossing { at: Size, time: Time }
+
+// A tie goes to the first in the report.
+fn earliest(standings: [Standing]) -> Crossing? {
+  var first: Crossing? = none
+  for at, member in standings {
+    time = member.first_above else continue
+    if first is some(sooner) and not timeline.is_before(time, sooner.time) { continue }
+    first = Crossing { at, time }
+  }
+
+  first
+}
+
+fn earliest_line(members: [Member], level: Level, first: Crossing?) -> Text {
+  crossing = first else return "Earliest above {level} m: none seen"
+  member = members[crossing.at]
+  mark = if member.exclusion() is none { "" } else { " (excluded)" }
+  "Earliest above {level} m: {member.name}{mark}, after {clock(crossing.time)}"
+}
+
+// Hours, minutes and seconds, as in 100:01:05.
+fn clock(time: Time) -> Text {
+  hours = time.div_rem(Time.from_u64(3600)) else panic("3600 isn't zero")
+  seconds = Int(hours.remainder.to_u64() else panic("it's under 3600"))
+  "{hours.quotient.decimal()}:{(seconds / 60).zero_pad(2)}:{(seconds % 60).zero_pad(2)}"
 }

@@ -31,6 +31,10 @@ test "a member is above a level by an hour if it printed a higher one at or befo
       107.000       2  1 of 3   33.3%  33.3% to 33.3%
       107.000     end  1 of 3   33.3%  33.3% to 33.3%
 
+    Earliest above 104.000 m: b, after 1:00:00
+    Earliest above 105.000 m: c, after 1:00:00
+    Earliest above 107.000 m: c, after 2:00:00
+
     """
 }
 
@@ -52,6 +56,8 @@ test "a member isn't clear if its forecast ends sooner, or it crosses in the ste
       105.000  100000  2 of 4  50.0%  50.0% to 100.0%
       105.000     end  2 of 4  50.0%  50.0% to 50.0%
 
+    Earliest above 105.000 m: d, after 3:00:01
+
     """
 }
 
@@ -63,6 +69,8 @@ test "the times decide, whatever their order" {
       105.000      99  0 of 1    0.0%  0.0% to 0.0%
       105.000     101  1 of 1  100.0%  100.0% to 100.0%
       105.000     end  1 of 1  100.0%  100.0% to 100.0%
+
+    Earliest above 105.000 m: a, after 100:01:05
 
     """
 }
@@ -77,4 +85,29 @@ test "one member in thousands isn't rounded away, in the odds or the range" {
   outlook = outlook_of(runs, [100], [])
   expect outlook.contains("2999 of 2999      100.0%  over 99.9% to 100.0%\n")
   expect outlook.contains("1 of 2999  under 0.1%  under 0.1% to 0.1%\n")
+}
+
+test "the earliest member may be an excluded one, and there may be none" {
+  expect outlook_of(["60 106\nEND 1\n", "59 106\n"], [106], []).ends_with("""
+    Earliest above 105.000 m: b (excluded), after 0:00:59
+    Earliest above 106.000 m: none seen
+
+    """)
+}
+
+test "a time that's too large for an Int is still compared and printed exactly" {
+  runs = ["36000000000000000000000062 106\nEND 1\n", "36000000000000000000000061 106\nEND 1\n"]
+  expect outlook_of(runs, [], [100_000]).ends_with("""
+      105.000  100000  0 of 2    0.0%  0.0% to 100.0%
+      105.000     end  2 of 2  100.0%  100.0% to 100.0%
+
+    Earliest above 105.000 m: b, after 10000000000000000000000:01:01
+
+    """)
+}
+
+test "a member's name can't add a line to the outlook" {
+  query = asking([], [])
+  outlook = text([member("0 106\nEND 1\n", name: "a\nb", query: query)], query.value)
+  expect outlook.ends_with("\nEarliest above 105.000 m: a\u{fffd}b, after 0:00:00\n")
 }
