@@ -35,6 +35,36 @@ Both tables are read before the first run, and again after the last. If one can'
 
 The exit code is 0 if every member completed, 1 if any was excluded, and 2 if there's no report.
 
+## An outlook: how high, and how soon
+
+Either of two options adds an outlook after the report. Each takes a list with commas, and if it's given twice, the lists are joined. An empty or bad item gives exit code 2, and nothing is run.
+
+- `--levels 104,107.5` gives more levels, each written as the crest is. The crest is always among them.
+- `--hours 12,24` gives whole hours from time zero, from 0 to 100000.
+
+On the example, `--levels 107 --hours 22` adds:
+
+    level (m)  by (h)   above   odds  range over all members
+      105.000      22  1 of 5  20.0%  20.0% to 60.0%
+      105.000     end  4 of 5  80.0%  80.0% to 80.0%
+      107.000      22  0 of 5   0.0%  0.0% to 0.0%
+      107.000     end  1 of 5  20.0%  20.0% to 20.0%
+
+    Earliest above 105.000 m: m5.txt, after 18:00:00
+    Earliest above 107.000 m: m5.txt, after 27:00:00
+
+A member is **above** by an hour if it printed a higher level with a time at or before that hour. For `end`, any time counts. Nothing is interpolated. `above` and `odds` are over the completed members only, so the crest's `end` row has the spill odds.
+
+The **range** shows what the runs leave unsettled, and is over all members, excluded ones too. It goes from the share that are above to the share that aren't clear.
+
+- A completed member is clear at an hour if it printed a level with a time at or after that hour, and isn't above by the earliest such time. So it isn't clear if its forecast ends sooner, or if it crosses in the step that spans the hour.
+- At `end`, a completed member is clear if it isn't above.
+- An excluded member is never clear.
+
+The example's steps are three hours long. One member is above the crest by hour 22, and two more cross between hours 21 and 24, perhaps before 22 and perhaps after. So that range goes from one member in five to three.
+
+Each **Earliest** line has the earliest time at which any member printed a higher level, and a tie goes to the first in the report. An excluded member reads `m5.txt (excluded), after 18:00:00`. If no member printed one, the line ends `none seen`.
+
 ## The router and its files
 
     out/levelpool example/storage.txt example/outflow.txt example/members/m1.txt 102

@@ -1,11 +1,13 @@
-// The command: it lists the ensemble's members, runs the router on each, and prints the report.
+// The command: it lists the ensemble's members, runs the router on each, and prints the report
+// and any outlook.
 import cli
 import cores
 import io
 import ./backlog { Backlog }
 import ./odds { is_completed }
+import ./outlook
 import ./output { Level }
-import ./query { Query }
+import ./query { Hours, Levels, Query }
 import ./report
 import ./runner { Jobs, Timeout }
 import ./tables { Table }
@@ -17,6 +19,8 @@ data Options {
   outflow: cli.File,       // the table of level and outflow
   start_level: Level,      // the level when the forecast begins
   crest: Level,            // the level of the spillway's crest
+  levels: List<Levels>,    // add an outlook for these levels, as well as the crest
+  hours: List<Hours>,      // add an outlook for these whole hours from time zero
   jobs: Jobs?,             // how many members to run at once (default: one for each core)
   timeout: Timeout = 60s,  // kill a member's run after this long
   members: cli.File,       // a folder with one inflow hydrograph for each member
@@ -26,6 +30,8 @@ Options is cli.Cli {
   router as "--router PROGRAM"
   start_level as "--start-level METRES"
   crest as "--crest METRES"
+  levels as "--levels METRES,METRES"
+  hours as "--hours HOURS,HOURS"
   timeout as "--timeout DURATION"
   members as "MEMBERS"
 }
@@ -76,13 +82,16 @@ fn run(options: Options) -> u8 {
   claim before io.write_stdout(_) { are_tables_unchanged() }
   claim if fails TablesChanged(_) { not are_tables_unchanged() }
 
-  // What's printed is the report of those runs, against the crest that was given.
+  // What's printed is the report of those runs, against the crest that was given, and then their
+  // outlook.
   claim before report.text(members, crest) {
     crest == options.crest and last runner.run_all returned ran and identical(ran, members)
   }
 
   claim if succeeds and result != 2 {
-    any report.text(_, _) returned text { io.printed() == text.bytes }
+    any report.text(_, _) returned text {
+      any outlook.text(_, _) returned more { io.printed() == text.bytes + more.bytes }
+    }
   }
 
   // The exit code says whether any member was excluded, or else that there were none to run.
@@ -112,7 +121,7 @@ fn run(options: Options) -> u8 {
     folder,
     jobs: options.jobs else cores.count(),
     timeout: options.timeout,
-    query: Frozen.of(Query.empty()),
+    query: Frozen.of(Query.new(options.crest, options.levels, options.hours)),
   }
 
   storage = Table.read(plan.storage)
@@ -128,7 +137,7 @@ fn run(options: Options) -> u8 {
   log.finish()
   if not changes.is_empty() { fail TablesChanged { changes } }
 
-  io.write_stdout(report.text(members, options.crest))
+  io.write_stdout(report.text(members, options.crest) + outlook.text(members, plan.query.value))
   if members.all(member => member.exclusion() is none) { 0 } else { some_excluded }
 }
 

@@ -341,6 +341,110 @@ test "a table that can't be read at the start runs nothing" {
   })
 }
 
+test "an outlook follows the whole report, and its range has the excluded members too" {
+  with_tool(() => {
+    add_member("a", Script {
+      steps: [:stdout("0 102.000\n3600 103.000\n7200 104.000\nEND 3\n"), :stderr(extended)],
+    })
+
+    add_member("b", prints("0 102.000\n3600 104.000\n7200 106.000\nEND 3\n"))
+    add_member("c", prints("0 102.000\n3600 105.001\n"))
+    add_member("d", Script {
+      steps: [:stdout("0 102.000\n3600 103.000\n7200 103.500\nEND 3\n")],
+      code: 3,
+    })
+
+    add_member("e", prints("0 102.000\n1800 109.000"))
+    result = run_command("{arguments} --hours 1,2")
+    expect result.exit_code == 1 and Exec.calls.size == 5
+    expect result.stdout == """
+      member  peak (m)  outcome
+      a        104.000  dry, with a warning
+      b        106.000  spill
+      c        105.001  excluded: truncated output, already above the crest
+      d        103.500  excluded: failed with exit code 3
+      e        102.000  excluded: truncated output
+
+      Crest: 105.000 m
+      Spill odds: 50.0% (1 of 2 completed members)
+      Excluded: 3 of 5 members, 1 already above the crest
+      Warnings: 1 of 2 completed members (see the log)
+
+      level (m)  by (h)   above   odds  range over all members
+        105.000       1  0 of 2   0.0%  20.0% to 60.0%
+        105.000       2  1 of 2  50.0%  40.0% to 80.0%
+        105.000     end  1 of 2  50.0%  40.0% to 80.0%
+
+      Earliest above 105.000 m: c (excluded), after 1:00:00
+
+      """
+  })
+}
+
+test "an option's lists are joined, and equal levels appear once" {
+  options = each("--levels 110,105.0,-2.5 --levels 104,104.000", "--levels -2.5,110,104")
+  with_tool(() => {
+    add_member("a", prints("0 102.000\n3600 103.000\n7200 104.500\nEND 3\n"))
+    add_member("b", prints("0 102.000\n3600 104.250\n7200 105.000\nEND 3\n"))
+    result = run_command("{arguments} {options}")
+    expect result.exit_code == 0
+    expect result.stdout.ends_with("""
+      Excluded: 0 of 2 members
+
+      level (m)  by (h)   above    odds  range over all members
+         -2.500     end  2 of 2  100.0%  100.0% to 100.0%
+        104.000     end  2 of 2  100.0%  100.0% to 100.0%
+        105.000     end  0 of 2    0.0%  0.0% to 0.0%
+        110.000     end  0 of 2    0.0%  0.0% to 0.0%
+
+      Earliest above -2.500 m: a, after 0:00:00
+      Earliest above 104.000 m: b, after 1:00:00
+      Earliest above 105.000 m: none seen
+      Earliest above 110.000 m: none seen
+
+      """)
+  })
+}
+
+test "if no member completed, an outlook's odds are unknown, but it still has a range" {
+  hours = each("--hours 1,1", "--hours 1 --hours 1")
+  with_tool(() => {
+    add_member("a", Script { code: 1 })
+    add_member("b", prints("0 102.000\n3600 103.000\noops\n7200 106.000\nEND 4\n"))
+    result = run_command("{arguments} {hours}")
+    expect result.exit_code == 1
+    expect result.stdout.ends_with("""
+      Excluded: 2 of 2 members, 1 already above the crest
+
+      level (m)  by (h)   above     odds  range over all members
+        105.000       1  0 of 0  unknown  0.0% to 100.0%
+        105.000     end  0 of 0  unknown  50.0% to 100.0%
+
+      Earliest above 105.000 m: b (excluded), after 2:00:00
+
+      """)
+  })
+}
+
+test "an empty or bad item runs nothing, and the message names its option" {
+  (option, list) = each(
+    ("--hours", "12,1.5"),
+    ("--hours", "100001"),
+    ("--hours", "-1"),
+    ("--hours", ""),
+    ("--levels", "104,,106"),
+    ("--levels", "104.0005"),
+    ("--levels", ""),
+  )
+
+  with_tool(() => {
+    add_member("a", prints(low))
+    result = run_command("{arguments} --hours 1 --levels 1 {option}={list}")
+    expect result.exit_code == 2 and result.stdout == "" and Exec.calls.is_empty()
+    expect result.stderr.starts_with("spillodds: {option}")
+  })
+}
+
 type Offset = Int where -3 <= it <= 1  // Millimetres from the crest.
 type Fate = finishes | hangs | fails_at_end | stops_early(u8)
 type Remarks = List<Remark> where it.size <= 3

@@ -17,6 +17,18 @@ expect_text out 'Excluded: 0 of 5 members'
 # That's the whole report that README.md shows. model.sh checks the levels behind it.
 sed -n '/^    member  peak/,/^    Excluded:/{s/^    //;p;}' "$project/README.md" | diff - out
 
+# So is the outlook, which follows the same report and log.
+{ cat out; echo; } > expected
+sort err > expected_log
+sed -n '/^    level (m)/,/^    Earliest above 107/{s/^    //;p;}' "$project/README.md" >> expected
+expect_exit 0 forecast --levels 107 --hours 22 members
+diff expected out
+sort err | diff expected_log -
+
+expect_exit 0 forecast --hours 12,24 members
+expect_text out '105.000      12  0 of 5   0.0%'
+expect_text out '105.000      24  3 of 5  60.0%'
+
 # Each peak is the largest level that the router prints when it's run by hand.
 for member in $(ls members); do
   peak=$(./levelpool storage.txt outflow.txt "members/$member" 102 |
