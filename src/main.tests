@@ -529,6 +529,143 @@ test "the report matches a model, for runs that overlap in any way" (ensemble: E
   })
 }
 
+// Times are drawn on the hour, or a second to either side, and in any order.
+type NearHour = Int where 0 <= it <= 3
+type Slip = Int where -1 <= it <= 1
+data Printed { hour: NearHour, slip: Slip, offset: Offset }
+
+fn Printed.time(self) -> Int { max(@hour * 3600 + @slip, 0) }
+
+type Forecast = List<Printed> where 1 <= it.size <= 6
+data Routed { lines: Forecast, fate: Fate, seconds: u8 }
+type Routings = List<Routed> where 1 <= it.size <= 5
+data Asked { offsets: List<Offset>, hours: List<NearHour> }
+
+fn Routed.text(self) -> Text {
+  var text = ""
+  for line in @lines { text.add("{line.time()} {metres(line.offset)}\n") }
+  text.add("END {@lines.size}\n")
+  if @fate is :stops_early(at) { text.truncate(Int(at) % text.size) }
+  text
+}
+
+// Half of each run's output comes later, and no two runs end together, so the log has one order.
+fn add_routings(runs: [Routed]) {
+  for n, run in runs {
+    text = run.text()
+    var steps: List<ScriptStep> = [
+      :stdout(text[..text.size / 2]),
+      :sleep(1s * Int(run.seconds % 4) + 100ms * n),
+      :stdout(text[text.size / 2..]),
+    ]
+    if run.fate is :hangs { steps.push(:sleep(1h)) }
+    add_member("m{n}", Script { steps, code: if run.fate is :fails_at_end { 1 } else { 0 } })
+  }
+}
+
+fn Asked.options(self) -> Text {
+  levels = ([0] + @offsets.map(offset => Int(offset))).map(offset => metres(offset)).join(",")
+  "--levels {levels}" + @hours.map(hour => " --hours {hour}").join("")
+}
+
+// The model keeps every line, and follows the ticket's words. An hour of none is `end`.
+fn Routed.seen(self) -> List<Printed> { @lines.first_items(@text().count("\n")) }
+
+fn Routed.is_above(self, offset: Int, by: Int?) -> Bool {
+  @seen().any(line => line.offset > offset and line.time() <= (by else line.time()))
+}
+
+fn Routed.is_clear(self, offset: Int, at: Int?) -> Bool {
+  if @fate is not :finishes { return false }
+  time = at else return not @is_above(offset, none)
+  next = @seen().map(line => line.time()).filter(later => later >= time).min() else return false
+  not @is_above(offset, next)
+}
+
+fn model_share(count: Int, total: Int) -> Text {
+  if total == 0 { "unknown" } else { "{(100.0 * F64(count) / F64(total)).to_fixed(1)}%" }
+}
+
+fn model_row(runs: [Routed], offset: Int, hour: Int?) -> Text {
+  time = hour.map(n => n * 3600)
+  completed = runs.filter(run => run.fate is :finishes)
+  above = completed.count(run => run.is_above(offset, time))
+  odds = "{above} of {completed.size} {model_share(above, completed.size)}"
+  from = model_share(runs.count(run => run.is_above(offset, time)), runs.size)
+  to = model_share(runs.count(run => not run.is_clear(offset, time)), runs.size)
+  "{metres(offset)} {hour.map(n => "{n}") else "end"} {odds} {from} to {to}"
+}
+
+fn model_earliest(runs: [Routed], offset: Int) -> Text {
+  var crossings = List<(Int, Int)>()
+  for n, run in runs {
+    for line in run.seen() {
+      if line.offset > offset { crossings.push((line.time(), n)) }
+    }
+  }
+
+  (time, n) = crossings.min() else return "none seen"
+  mark = if runs[n].fate is :finishes { "" } else { " (excluded)" }
+  "m{n}{mark}, after {time / 3600}:{(time / 60 % 60).zero_pad(2)}:{(time % 60).zero_pad(2)}"
+}
+
+test "the outlook matches a model, and changes nothing else" (runs: Routings, asked: Asked) {
+  var rows: List<Text> = ["", "level (m) by (h) above odds range over all members"]
+  var earliest: List<Text> = [""]
+  for offset in -3..=1 {
+    if offset != 0 and not asked.offsets.any(given => given == offset) { continue }
+    for hour in 0..=3 {
+      if asked.hours.any(given => given == hour) { rows.push(model_row(runs, offset, hour)) }
+    }
+
+    rows.push(model_row(runs, offset, none))
+    earliest.push("Earliest above {metres(offset)} m: {model_earliest(runs, offset)}")
+  }
+
+  with_tool(() => {
+    add_routings(runs)
+    plain = run_command("{arguments} --jobs 5 --timeout 10s")
+    result = run_command("{arguments} --jobs 5 --timeout 10s {asked.options()}")
+    expect result.exit_code == plain.exit_code and result.stderr == plain.stderr
+    expect Exec.calls.size == 2 * runs.size
+    added = result.stdout.strip_prefix(plain.stdout) else panic("the report has changed")
+    expect added.lines().map(line => line.words().list().join(" ")) == rows + earliest
+  })
+}
+
+// The ends of each range in the outlook.
+fn ranges_of(runs: [Routed], asked: Asked) -> List<(F64, F64)> {
+  var printed = ""
+  with_tool(() => {
+    add_routings(runs)
+    printed = run_command("{arguments} --timeout 10s {asked.options()}").stdout
+  })
+
+  printed.lines().filter_map(line => {
+    (before, after) = line.cut_text("% to ")
+    (try before.cut_last(' ').1?.to_float(), try after?.trim_suffix("%").to_float())
+  })
+}
+
+test "cutting a run short, or killing it, never narrows a range" (
+  runs: Routings,
+  asked: Asked,
+  which: u8,
+  fate: Fate,
+) {
+  at = Int(which) % runs.size
+  var whole = List<Routed>(), cut = List<Routed>()
+  for n, run in runs {
+    whole.push(if n == at { Routed { ..run, fate: :finishes } } else { run })
+    cut.push(if n == at { Routed { ..run, fate } } else { run })
+  }
+
+  before = ranges_of(whole, asked)
+  after = ranges_of(cut, asked)
+  expect before.size > 0 and after.size == before.size
+  for row, (from, to) in before { expect after[row].0 <= from <= to <= after[row].1 }
+}
+
 // The command runs for up to 2.55 s, and is then suspended for up to 255 s.
 data Suspension { after_hundredths: u8, seconds: u8 }
 type Suspensions = List<Suspension> where it.size <= 4
