@@ -1,5 +1,6 @@
 #!/bin/sh
-# Runs a large ensemble, and a member whose output is far larger than a pipe.
+# Runs a large ensemble, and a member whose output is far larger than a pipe, with and without
+# an outlook.
 set -eu
 . "$(dirname "$0")/helpers.sh"
 build_router
@@ -19,3 +20,23 @@ expect_text out 'long     499.999  spill'
 expect_text out 'Spill odds: 25.0% (250 of 1000 completed members)'
 test "$(awk '$1 ~ /^[0-9]+$/ && $2 == sprintf("%.3f", $1 / 1000)' out | wc -l)" = 999
 test "$(grep -c 'info: completed' err)" = 1000
+
+# An outlook for every hour that's allowed. One argument can't hold them all.
+mv out report
+hours=$(for from in $(seq 0 10000 90000); do echo --hours "$(seq -s , "$from" $((from + 10000)))"; done)
+expect_exit 0 "$PROGRAM" --router ./levelpool --storage tank --outflow closed \
+  --start-level 0 --crest 0.75 --jobs 64 --levels 400 $hours members
+head -n "$(wc -l < report)" out | diff report -
+test "$(grep -c '% to ' out)" = 200004
+expect_text out '    0.750     end  250 of 1000  25.0%  25.0% to 25.0%'
+expect_text out '  400.000     111    0 of 1000   0.0%  0.0% to 99.9%'
+expect_text out '  400.000     112    1 of 1000   0.1%  0.1% to 100.0%'
+expect_text out 'Earliest above 400.000 m: long, after 111:06:41'
+
+# Long lists mustn't slow the reading down enough to time a run out, even if its times run backward.
+mkdir backward
+echo 'cat "$2"' > replay
+awk 'BEGIN { for (n = 1000000; n > 0; n--) print n * 360, 1; print "END 1000000" }' > backward/m
+expect_exit 0 "$PROGRAM" --router sh --storage replay --outflow closed \
+  --start-level 0 --crest 0.75 --timeout 20s $hours backward
+expect_text out 'Earliest above 0.750 m: m, after 0:06:00'

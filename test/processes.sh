@@ -44,6 +44,13 @@ expect_all out \
   'Excluded: 5 of 6 members, 1 already above the crest'
 is_gone sleeper
 
+# An outlook changes none of that, and counts what the killed runs had printed.
+mv out report
+expect_exit 1 "$PROGRAM" $options --jobs 6 --timeout 3s --levels 1.5 members
+head -n "$(wc -l < report)" out | diff report -
+expect_text out '1.500     end  1 of 1  100.0%  66.7% to 100.0%'
+expect_text out 'Earliest above 1.500 m: endless (excluded), after 0:00:00'
+
 # If the command itself is stopped, it prints no report and leaves no run behind.
 rm sleeper
 mkdir one
