@@ -38,8 +38,14 @@ pub Hours is FromText {
   }
 }
 
-// Both lists rise, and have no repeats.
 pub type Query { pub readonly levels: List<Level> = [], pub readonly hours: List<Hour> = [] }
+  // Both lists rise, so neither has a repeat.
+  claim every later, level in @levels {
+    every sooner in 0..later { @levels[sooner] < level }
+  }
+  claim every later, hour in @hours {
+    every sooner in 0..later { @hours[sooner] < hour }
+  }
 
 // The query of a command that gives no outlook.
 pub fn Query.empty() -> Query { Query {} }
@@ -48,6 +54,17 @@ pub fn Query.is_empty(self) -> Bool { @levels.is_empty() }
 
 // Either option asks for an outlook, and that always includes the crest.
 pub fn Query.new(crest: Level, levels: [Levels], hours: [Hours]) -> Query {
+  spec is_asked = levels.size > 0 or hours.size > 0
+  claim result.is_empty() == not is_asked
+  claim every level: Level {
+    result.levels.has(level)
+      == (is_asked and (level == crest or any list in levels { list.items.has(level) }))
+  }
+
+  claim every hour: Hour {
+    result.hours.has(hour) == any list in hours { list.items.has(hour) }
+  }
+
   if levels.is_empty() and hours.is_empty() { return Query.empty() }
   Query {
     levels: rising([crest] + levels.flat_map(list => list.items)),
