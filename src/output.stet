@@ -4,7 +4,7 @@
 must only panic explicitly
 
 import ./query { Query }
-import ./timeline { Time, Timeline }
+import ./timeline { Reading, Time, Timeline }
 
 // Metres above the datum, exact to the millimetre.
 pub type Level = Decimal(3)
@@ -27,9 +27,13 @@ fn parse_line(line: [u8]) -> Line {
 
 // The time on a line that has a level.
 fn time_of(line: [u8]) -> Time {
+  claim result.value() == seconds_on(line)
+
   digits = line.cut(' ').0.utf8() else panic("a time is digits")
   Time.parse_decimal(digits) else panic("a time is digits")
 }
+
+spec fn seconds_on(line: [u8]) -> Int { value_of_digits(line[..line.find(' ') else line.size], 10) }
 
 spec fn are_digits(bytes: [u8]) -> Bool {
   bytes.size > 0 and every byte in bytes { '0' <= byte <= '9' }
@@ -95,6 +99,21 @@ spec fn levels_in(lines: [Line]) -> [Level] {
 
 pub spec fn printed_levels(bytes: [u8]) -> [Level] { levels_in(whole_lines(bytes)) }
 
+// The same levels, each with its time.
+pub spec fn printed_readings(bytes: [u8]) -> [Reading] {
+  claim result.map(reading => reading.level) == printed_levels(bytes)
+
+  last = bytes.last() else return []
+  before = bytes[..bytes.size - 1]
+  line = unfinished_line(before)
+  printed_readings(before)
+    + if last == '\n' and meaning(line) is :level(level) {
+      [Reading { seconds: seconds_on(line), level }]
+    } else {
+      []
+    }
+}
+
 pub spec fn is_largest(peak: Level?, levels: [Level]) -> Bool {
   if peak is some(top) {
     levels.has(top) and every level in levels { level <= top }
@@ -132,21 +151,24 @@ pub type Output {
   claim (@lines_extent is :truncated) == are_all_levels(whole_lines(@printed))
   claim @line.size == min(unfinished_line(@printed).size, max_line_bytes + 1)
   claim @line.size > max_line_bytes or @line == unfinished_line(@printed)
+  claim @timeline.query.is_empty() or @timeline.readings == printed_readings(@printed)
 
 pub fn Output.new(query: Frozen<Query>) -> Output {
-  claim result.printed.size == 0
+  claim result.printed.size == 0 and identical(result.timeline.query, query)
 
   Output { timeline: Timeline.new(query) }
 }
 
 pub fn Output.add(edit self, chunk: [u8]) {
   claim @printed == old @printed + chunk
+  claim identical(@timeline.query, old @timeline.query)
 
   for byte in chunk { @add_byte(byte) }
 }
 
 fn Output.add_byte(edit self, byte: u8) {
   claim @printed == old @printed + [byte]
+  claim identical(@timeline.query, old @timeline.query)
 
   @printed = proof_only(@printed + [byte])
   if byte != '\n' {

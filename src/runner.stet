@@ -85,6 +85,10 @@ pub fn run_all(plan: Plan, names: [Text]) -> List<Member> {
     }
   }
 
+  claim if succeeds {
+    every member in result { identical(member.output.timeline.query, plan.query) }
+  }
+
   // The members are started in order, once each, and each with its position as its key.
   claim before start(_, key, given, name) {
     key == start.calls.size and name == names[key] and identical(given, plan)
