@@ -88,6 +88,12 @@ fn run(options: Options) -> u8 {
     crest == options.crest and last runner.run_all returned ran and identical(ran, members)
   }
 
+  claim before outlook.text(members, query) {
+    identical(query, Query.new(options.crest, options.levels, options.hours))
+      and last runner.run_all returned ran
+      and identical(ran, members)
+  }
+
   claim if succeeds and result != 2 {
     any report.text(_, _) returned text {
       any outlook.text(_, _) returned more { io.printed() == text.bytes + more.bytes }

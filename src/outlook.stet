@@ -1,13 +1,83 @@
 // Writes the outlook: for each level, the odds of being above it by each hour and at the end,
 // and then the member that was above it soonest.
 import unicode
-import ./odds { Member, Tally }
+import ./odds { Member, Tally, is_completed, printed_above }
 import ./output { Level }
 import ./query { Hour, Query }
-import ./report
-import ./timeline { Time }
+import ./report { odds_text }
+import ./timeline { Reading, Time }
 
 type Deadline = hour(Hour) | end
+
+spec fn readings_of(member: Member) -> [Reading] { output.printed_readings(member.output.printed) }
+
+spec fn printed_above_by(member: Member, level: Level, seconds: Int) -> Bool {
+  any reading in readings_of(member) { reading.level > level and reading.seconds <= seconds }
+}
+
+spec fn counts_as_above(member: Member, level: Level, deadline: Deadline) -> Bool {
+  match deadline {
+    :hour(hour) => printed_above_by(member, level, hour * 3600)
+    :end => printed_above(member, level)
+  }
+}
+
+// `next` has the earliest time that's at or after these seconds.
+spec fn is_next(next: Reading, readings: [Reading], seconds: Int) -> Bool {
+  next.seconds >= seconds
+    and every other in readings { other.seconds < seconds or next.seconds <= other.seconds }
+}
+
+spec fn counts_as_clear(member: Member, level: Level, deadline: Deadline) -> Bool {
+  is_completed(member) and match deadline {
+    :hour(hour) => any next in readings_of(member) {
+      is_next(next, readings_of(member), hour * 3600)
+        and not printed_above_by(member, level, next.seconds)
+    }
+    :end => not printed_above(member, level)
+  }
+}
+
+spec fn completed_above(members: [Member], level: Level, deadline: Deadline) -> Int {
+  members.count(member => is_completed(member) and counts_as_above(member, level, deadline))
+}
+
+spec fn low_end(members: [Member], level: Level, deadline: Deadline) -> Int {
+  members.count(member => counts_as_above(member, level, deadline))
+}
+
+spec fn high_end(members: [Member], level: Level, deadline: Deadline) -> Int {
+  members.count(member => not counts_as_clear(member, level, deadline))
+}
+
+spec fn is_row_of(row: [Text], members: [Member], level: Level, deadline: Deadline) -> Bool {
+  opaque
+  above = completed_above(members, level, deadline)
+  completed = members.count(member => is_completed(member))
+  row.size == 5
+    and row[0] == fixed_point_text(level.units, 3)
+    and row[1] == (if deadline is :hour(hour) { decimal(hour) } else { "end" })
+    and row[2] == "{above} of {completed}"
+    and row[3] == odds_text(above, completed)
+    and row[4]
+      == odds_text(low_end(members, level, deadline), members.size)
+        + " to "
+        + odds_text(high_end(members, level, deadline), members.size)
+}
+
+// After the heading, each of these levels has a row for each deadline.
+spec fn are_rows_of(
+  rows: [List<Text>],
+  members: [Member],
+  levels: [Level],
+  deadlines: [Deadline],
+) -> Bool {
+  rows.size == 1 + levels.size * deadlines.size and every n, level in levels {
+    every at, deadline in deadlines {
+      is_row_of(rows[1 + n * deadlines.size + at], members, level, deadline)
+    }
+  }
+}
 
 // What one member's run shows about one level.
 data Standing {
@@ -16,7 +86,45 @@ data Standing {
   last_hour_below: Hour?,  // The last hour that it's seen to reach without having been above.
 }
 
+spec fn is_standing_of(standing: Standing, member: Member, level: Level) -> Bool {
+  standing.is_completed == is_completed(member)
+    and timeline.is_first_above(standing.first_above, readings_of(member), level)
+    and agrees_at(standing, member, level, :end)
+    and every hour in member.output.timeline.query.hours {
+      agrees_at(standing, member, level, :hour(hour))
+    }
+}
+
+spec fn agrees_at(standing: Standing, member: Member, level: Level, deadline: Deadline) -> Bool {
+  standing.is_above(deadline) == counts_as_above(member, level, deadline)
+    and standing.is_clear(deadline) == counts_as_clear(member, level, deadline)
+}
+
+proof fn some_reading_is_next(readings: [Reading], seconds: Int) {
+  claim (any later in readings { later.seconds >= seconds })
+    == any next in readings { is_next(next, readings, seconds) }
+
+  if readings.last() is some(last) {
+    before = readings[..readings.size - 1]
+    some_reading_is_next(before, seconds)
+    if before.first_where(next => is_next(next, before, seconds)) is some(next) {
+      prove is_next(next, readings, seconds) or is_next(last, readings, seconds)
+    } else {
+      prove last.seconds < seconds or is_next(last, readings, seconds)
+    }
+  }
+}
+
 fn Standing.of(member: Member, level: Level) -> Standing {
+  claim if member.output.timeline.query.levels.has(level) { is_standing_of(result, member, level) }
+
+  prove every hour in member.output.timeline.query.hours {
+    (any later in readings_of(member) { later.seconds >= hour * 3600 })
+      == any next in readings_of(member) { is_next(next, readings_of(member), hour * 3600) }
+  } by {
+    some_reading_is_next(readings_of(member), hour * 3600)
+  }
+
   first_above = member.output.timeline.first_above(level)
   Standing {
     is_completed: member.exclusion() is none,
@@ -40,16 +148,35 @@ fn Standing.is_clear(self, deadline: Deadline) -> Bool {
   }
 }
 
-// It follows the report, so it begins with a blank line. Each member was run with this query.
+// It follows the report, so it begins with a blank line.
 pub fn text(members: [Member], query: Query) -> Text {
+  proved require every member in members { identical(member.output.timeline.query.value, query) }
+  claim if query.is_empty() {
+    result == ""
+  } else {
+    any unicode.format_table(rows, _) returned odds_table {
+      any unicode.format_table(_, _) returned lines_table {
+        result == "\n" + odds_table + "\n" + lines_table
+          and are_rows_of(
+            rows,
+            members,
+            query.levels,
+            query.hours.map(hour => Deadline.hour(hour)) + [:end],
+          )
+      }
+    }
+  }
+
   if query.is_empty() { return "" }
 
   deadlines = query.hours.map(hour => Deadline.hour(hour)) + [:end]
   var rows: List<List<Text>> = [["level (m)", "by (h)", "above", "odds", "range over all members"]]
   var earliest_lines = List<List<Text>>()
-  for level in query.levels {
+  for n, level in query.levels {
+    invariant are_rows_of(rows, members, query.levels[..n], deadlines)
+
     standings = members.map(member => Standing.of(member, level))
-    for deadline in deadlines { rows.push(row(standings, level, deadline)) }
+    rows.append(deadlines.map(deadline => row(standings, level, deadline)))
     earliest_lines.push([earliest_line(members, level, earliest(standings))])
   }
 
@@ -59,6 +186,15 @@ pub fn text(members: [Member], query: Query) -> Text {
 }
 
 fn row(standings: [Standing], level: Level, deadline: Deadline) -> List<Text> {
+  claim every members: List<Member> {
+    if members.size == standings.size and every at, member in members {
+      standings[at].is_completed == is_completed(member)
+        and agrees_at(standings[at], member, level, deadline)
+    } {
+      is_row_of(result, members, level, deadline)
+    }
+  }
+
   completed = standings.count(member => member.is_completed)
   above = standings.count(member => member.is_completed and member.is_above(deadline))
   low = standings.count(member => member.is_above(deadline))

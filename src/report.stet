@@ -25,7 +25,7 @@ spec fn says_outcome(cell: [u8], member: Member, crest: Level) -> Bool {
 }
 
 // Spilling over completed, to the nearest 0.1%, with a half rounded up.
-spec fn odds_text(spilling: Int, completed: Int) -> [u8] {
+pub spec fn odds_text(spilling: Int, completed: Int) -> [u8] {
   if completed <= 0 { return "unknown" }
   if 0 < 2000 * spilling < completed { return "under 0.1%" }
   if 0 < 2000 * (completed - spilling) <= completed { return "over 99.9%" }
