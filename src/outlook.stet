@@ -79,6 +79,46 @@ spec fn are_rows_of(
   }
 }
 
+// The member at this position printed a higher level with this time. No member did so sooner, and
+// none before it in the report did so as soon.
+spec fn is_earliest(members: [Member], level: Level, at: Int, seconds: Int) -> Bool {
+  printed_above_by(members[at], level, seconds) and every other, member in members {
+    not printed_above_by(member, level, if other < at { seconds } else { seconds - 1 })
+  }
+}
+
+spec fn clock_text(seconds: Int) -> [u8] {
+  decimal(seconds / 3600)
+    + ":"
+    + zero_padded(seconds / 60 % 60, 2)
+    + ":"
+    + zero_padded(seconds % 60, 2)
+}
+
+spec fn is_earliest_line(line: [u8], members: [Member], level: Level) -> Bool {
+  opaque
+  if not members.any(member => printed_above(member, level)) {
+    return line == "Earliest above {level} m: none seen"
+  }
+
+  any at, member in members {
+    any reading in readings_of(member) {
+      is_earliest(members, level, at, reading.seconds)
+        and line
+          == "Earliest above {level} m: {member.name}"
+            + (if is_completed(member) { "" } else { " (excluded)" })
+            + ", after "
+            + clock_text(reading.seconds)
+    }
+  }
+}
+
+spec fn are_earliest_lines(lines: [List<Text>], members: [Member], levels: [Level]) -> Bool {
+  lines.size == levels.size and every n, level in levels {
+    lines[n].size == 1 and is_earliest_line(lines[n][0], members, level)
+  }
+}
+
 // What one member's run shows about one level.
 data Standing {
   is_completed: Bool,
@@ -155,8 +195,9 @@ pub fn text(members: [Member], query: Query) -> Text {
     result == ""
   } else {
     any unicode.format_table(rows, _) returned odds_table {
-      any unicode.format_table(_, _) returned lines_table {
+      any unicode.format_table(lines, _) returned lines_table {
         result == "\n" + odds_table + "\n" + lines_table
+          and are_earliest_lines(lines, members, query.levels)
           and are_rows_of(
             rows,
             members,
@@ -174,10 +215,11 @@ pub fn text(members: [Member], query: Query) -> Text {
   var earliest_lines = List<List<Text>>()
   for n, level in query.levels {
     invariant are_rows_of(rows, members, query.levels[..n], deadlines)
+    invariant are_earliest_lines(earliest_lines, members, query.levels[..n])
 
     standings = members.map(member => Standing.of(member, level))
     rows.append(deadlines.map(deadline => row(standings, level, deadline)))
-    earliest_lines.push([earliest_line(members, level, earliest(standings))])
+    earliest_lines.push([earliest_line(members, standings, level)])
   }
 
   // The lines are a table of one column, which makes their names as safe to print as the report's.
@@ -216,10 +258,26 @@ fn share(count: Size, total: Size) -> Text {
 // The member at this position in the report was above a level at this time.
 data Crossing { at: Size, time: Time }
 
+spec fn is_first_crossing(first: Crossing?, standings: [Standing]) -> Bool {
+  crossing = first else return every member in standings { member.first_above is none }
+  crossing.at < standings.size
+    and standings[crossing.at].first_above is some(own)
+    and own.value() == crossing.time.value()
+    and every at, member in standings {
+      if member.first_above is some(time) {
+        if at < crossing.at { own.value() < time.value() } else { own.value() <= time.value() }
+      }
+    }
+}
+
 // A tie goes to the first in the report.
 fn earliest(standings: [Standing]) -> Crossing? {
+  claim is_first_crossing(result, standings)
+
   var first: Crossing? = none
   for at, member in standings {
+    invariant is_first_crossing(first, standings[..at])
+
     time = member.first_above else continue
     if first is some(sooner) and not timeline.is_before(time, sooner.time) { continue }
     first = Crossing { at, time }
@@ -228,8 +286,14 @@ fn earliest(standings: [Standing]) -> Crossing? {
   first
 }
 
-fn earliest_line(members: [Member], level: Level, first: Crossing?) -> Text {
-  crossing = first else return "Earliest above {level} m: none seen"
+fn earliest_line(members: [Member], standings: [Standing], level: Level) -> Text {
+  claim if standings.size == members.size and every at, member in members {
+    timeline.is_first_above(standings[at].first_above, readings_of(member), level)
+  } {
+    is_earliest_line(result, members, level)
+  }
+
+  crossing = earliest(standings) else return "Earliest above {level} m: none seen"
   member = members[crossing.at]
   mark = if member.exclusion() is none { "" } else { " (excluded)" }
   "Earliest above {level} m: {member.name}{mark}, after {clock(crossing.time)}"
@@ -237,6 +301,8 @@ fn earliest_line(members: [Member], level: Level, first: Crossing?) -> Text {
 
 // Hours, minutes and seconds, as in 100:01:05.
 fn clock(time: Time) -> Text {
+  claim result == clock_text(time.value())
+
   hours = time.div_rem(Time.from_u64(3600)) else panic("3600 isn't zero")
   seconds = Int(hours.remainder.to_u64() else panic("it's under 3600"))
   "{hours.quotient.decimal()}:{(seconds / 60).zero_pad(2)}:{(seconds % 60).zero_pad(2)}"
