@@ -1,5 +1,7 @@
 // Writes the outlook: for each level, the odds of being above it by each hour and at the end,
 // and then the member that was above it soonest.
+part outlook_rules
+
 import unicode
 import ./odds { Member, Tally, is_completed, printed_above }
 import ./output { Level }

@@ -134,6 +134,25 @@ pub spec fn is_whole(bytes: [u8]) -> Bool {
   are_finished(whole_lines(bytes)) and unfinished_line(bytes).size == 0
 }
 
+pub proof fn cutting_only_loses_lines(cut: [u8], uncut: [u8]) {
+  require cut.is_prefix_of(uncut)
+  claim printed_readings(cut).is_prefix_of(printed_readings(uncut))
+  claim if is_whole(cut) and is_whole(uncut) { cut == uncut }
+
+  cut_lines_are_a_prefix(cut, uncut)
+}
+
+proof fn cut_lines_are_a_prefix(cut: [u8], uncut: [u8]) {
+  require cut.is_prefix_of(uncut)
+  claim printed_readings(cut).is_prefix_of(printed_readings(uncut))
+  claim whole_lines(cut).is_prefix_of(whole_lines(uncut))
+  claim cut == uncut
+    or unfinished_line(uncut).size > 0
+    or whole_lines(cut).size < whole_lines(uncut).size
+
+  if cut.size < uncut.size { cut_lines_are_a_prefix(cut, uncut[..uncut.size - 1]) }
+}
+
 // `truncated` output is right as far as it goes, and `garbled` output has a line that isn't.
 pub type Extent = whole | truncated | garbled
 
