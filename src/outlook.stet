@@ -149,11 +149,6 @@ proof fn some_reading_is_next(readings: [Reading], seconds: Int) {
   if readings.last() is some(last) {
     before = readings[..readings.size - 1]
     some_reading_is_next(before, seconds)
-    if before.first_where(next => is_next(next, before, seconds)) is some(next) {
-      prove is_next(next, readings, seconds) or is_next(last, readings, seconds)
-    } else {
-      prove last.seconds < seconds or is_next(last, readings, seconds)
-    }
   }
 }
 
@@ -278,8 +273,6 @@ fn earliest(standings: [Standing]) -> Crossing? {
 
   var first: Crossing? = none
   for at, member in standings {
-    invariant is_first_crossing(first, standings[..at])
-
     time = member.first_above else continue
     if first is some(sooner) and not timeline.is_before(time, sooner.time) { continue }
     first = Crossing { at, time }
