@@ -97,18 +97,29 @@ For any number of members, whose runs overlap and end in any order:
 - An excluded member's row ends with "already above the crest" exactly when it printed a level above the crest.
 - The summary has the right counts of spilling, completed and excluded members, of those with a warning, and of those that were already above the crest. Its odds are spilling over completed to the nearest 0.1%, and never round to 0% if a member spilled, or to 100% if one was dry.
 - Nothing is run until both tables have been read. A report is only printed if both were read again after the last run, and gave the same bytes. If they did, it's never refused for a changed table.
-- If the command gets as far as a report, it prints just the report of those runs, against the crest that was given. It then exits with 0 exactly when every member completed, and otherwise with 1. If the report can't be written, it exits with 2.
+- If the command gets as far as a report, it prints just the report of those runs, against the crest that was given, and then any outlook. It then exits with 0 exactly when every member completed, and otherwise with 1. If the report can't be written, it exits with 2.
 
-The proofs stop at Stet's libraries. They rely on those to list the folder, to read the tables, to label each process's output and exit with the key that it was started under, and to kill it when asked. They cover the cells of the report's table, and not how those are lined up. They don't show that the command ends, or that it never panics.
+For an outlook, whatever the runs print, with times of any size and in any order:
+
+- There's one exactly when either option was given. Its levels are the crest and those in the lists, and its hours are those in the lists. Both rise, without repeats, and each level has a row for each hour and then for `end`.
+- Each row's counts, odds and range follow the rules above, from the lines that count for each member's peak. Its percentages are rounded and worded as the spill odds are.
+- Each Earliest line has the right member, mark and time, or says `none seen` exactly when no member printed a higher level.
+- The crest's `end` row counts the members that spilled. The count behind the odds never falls with a later hour, or rises with a higher level.
+- If runs are killed or cut short, the count behind a range's low end never rises, and the one behind its high end never falls. That leaves out a run that printed more after its END line, loses just that part, and still exits with 0, since it then looks like a healthy run.
+- An hour's range only ends at 0.0% if every run exited with 0, printed a level at or after that hour, and printed no higher level by then.
+
+The proofs stop at Stet's libraries. They rely on those to list the folder, to read the tables, to label each process's output and exit with the key that it was started under, and to kill it when asked. They cover the cells of the report's and the outlook's tables, and not their headings, how they're lined up, or how a control character in a name is shown. They don't show that the command ends, or that it never panics.
 
 ## What's only tested
 
-- The C router. Its levels and its warning of a long step are compared with a separately written model's, on the example and on 200 generated reservoirs, and with answers worked out by hand. Each of its warnings is tested on both sides of its limit, and so are its main refusals. The example's report is compared with the one above.
+- The C router. Its levels and its warning of a long step are compared with a separately written model's, on the example and on 200 generated reservoirs, and with answers worked out by hand. Each of its warnings is tested on both sides of its limit, and so are its main refusals. The example's report and outlook are compared with those above.
 - The router's command line, which names the member's hydrograph, the tables and the starting level.
 - That overdue runs are killed on time, along with what they started, and that the timeouts stand still while the command is suspended.
 - The message that names a changed or unreadable table, and that the log is still written.
 - That no more than `--jobs` run at once.
-- Reading the options, their defaults, and the order of the names.
+- Reading the options, including the items of `--levels` and `--hours`, their defaults, and the order of the names.
+- That asking for an outlook leaves the runs and the log as they were, and that long lists don't slow the reading enough to time a run out.
+- That a run keeps at most one time for each level and hour that was asked about, however much it prints. The program's real use of memory was only measured by hand.
 - The reason that a row gives for an exclusion, that such a row is never marked with a warning, and all of the log.
 
 It's checked at run time that every run has ended before the report is written. If one hadn't, the command would panic and give no report.
