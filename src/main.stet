@@ -19,13 +19,15 @@ data Options {
   outflow: cli.File,       // the table of level and outflow
   start_level: Level,      // the level when the forecast begins
   crest: Level,            // the level of the spillway's crest
-  levels: List<Levels>,    // add an outlook for these levels, as well as the crest
-  hours: List<Hours>,      // add an outlook for these whole hours from time zero
   jobs: Jobs?,             // how many members to run at once (default: one for each core)
   timeout: Timeout = 60s,  // kill a member's run after this long
   members: cli.File,       // a folder with one inflow hydrograph for each member
+  levels: List<Levels>,    // add an outlook for these levels, as well as the crest
+  hours: List<Hours>,      // add an outlook for these whole hours from time zero
 }
 
+// Keep the lists after `members`, or `stet needs` can't tell that it's the only operand that's
+// read.
 Options is cli.Cli {
   router as "--router PROGRAM"
   start_level as "--start-level METRES"
