@@ -1,7 +1,7 @@
 # Notes
 
 ## Open questions
-- **A run that's cut exactly at an END line, and still exits with 0.** Cutting a run short must never narrow a range. But a run that prints more after its END line is excluded as garbled, and if just that extra part is lost, it can't be told from a healthy run. It then completes, and may be clear. The router never prints after END, so this is left as it is.
+- **A folder that's given twice,** as in `east east/`, or by `cycles/*` when one of them is a link to another. The ticket doesn't say what happens. Running it twice would break rule 5 and give its members double weight, so it counts once, where it's first given, and the log warns of each repeat. Should it be refused instead? A repeat may be a slip for a folder that was left out.
 
 ## Rules that must always hold
 1. The spill odds are the spilling members divided by the completed members, and the report says how many members were excluded.
@@ -13,10 +13,13 @@
 7. A completed member that the router warned about is always marked and counted, and no other is.
 8. The summary's counts agree with the rows.
 9. No report is printed if a table differs at the end from what it was at the start.
-10. Cutting any run short, or killing it, never raises the low end of an outlook's range or lowers its high end.
+10. Cutting any run short, or killing it, never raises the low end of an outlook's range or lowers its high end. That leaves out a run whose output is then whole and that exits with 0. It has completed, whatever it might have gone on to print.
 11. The crest's `end` row has the summary's spill odds, and the odds never fall with a later hour or rise with a higher level.
 12. Asking for an outlook changes nothing in the rest of the report, the log or the exit code.
 13. Memory doesn't grow with the length of a run's output.
+14. If any folder can't be listed or has no members, nothing is run. A missing delivery never passes for a smaller ensemble.
+15. The summary and the outlook's table are the same however the members are divided among folders, and in whatever order the folders are given.
+16. With one folder, the report and the log name a member without its folder.
 
 ## Other rules
 - A run that passes the crest and is then cut short is excluded, and doesn't count as a spill.
@@ -31,10 +34,11 @@
 - A level on a line that was cut off doesn't count toward the peak. A member that printed no level has "-" for its peak.
 - An output line of over 80 bytes, or a level with a fraction of a millimetre, is garbled. A crest or a starting level with such a fraction is refused.
 - If no member completed, the odds are "unknown". Odds that would round to 0% or 100%, and aren't exactly that, are "under 0.1%" or "over 99.9%".
-- Members are reported in the byte order of their names, and logged as they end. The log keeps the last 1,000 bytes of a run's errors, not counting blank space at their end.
+- Members are started and reported folder by folder, in the order given, and within a folder in the byte order of their names. They're logged as they end. The log keeps the last 1,000 bytes of a run's errors, not counting blank space at their end.
+- Names begin with their folder whenever more than one is given, even if the others are repeats of the first.
 - Anything but blank space on a run's standard error is a warning, even if it came from a script that wraps the router.
 - If nobody is reading the log, as under a pager, the runs carry on. The waiting lines are written when a later member ends, and all of them come before the report.
-- If the router can't be started, even for one member, as when `--jobs` needs more open files than the system allows, or if the folder has no members, there's no report. Stopping the command kills its runs, and gives no report either.
+- If the router can't be started, even for one member, as when `--jobs` needs more open files than the system allows, there's no report. Stopping the command kills its runs, and gives no report either.
 - A table that's a pipe is refused, since it can't be read twice. If both tables have changed by the end, both are named.
 - The router rounds each level to the nearest millimetre for printing, and carries on from the unrounded one.
 - The router refuses a negative flow, a hydrograph with more or fewer flows than it declares, a starting level outside the storage table, a byte-order mark, and a line of over 255 bytes before its comment.
