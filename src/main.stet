@@ -4,6 +4,7 @@ import cli
 import cores
 import io
 import ./backlog { Backlog }
+import ./ensemble { Folder }
 import ./odds { is_completed }
 import ./outlook
 import ./output { Level }
@@ -43,9 +44,6 @@ const no_report: u8 = 2
 
 data TablesChanged { changes: List<LogLine> }
 
-// It's neither hidden nor an editor's backup.
-spec fn is_member(name: [u8]) -> Bool { name.first() != '.' and name.last() != '~' }
-
 // Both tables were read and then read again, and each had the same bytes as before.
 spec fn are_tables_unchanged() -> Bool {
   reads = io.read.calls
@@ -57,15 +55,14 @@ spec fn are_tables_unchanged() -> Bool {
 fn run(options: Options) -> u8 {
   // The runs are of all the members that are listed, with the options that were given.
   claim runner.run_all.calls.size <= 1
-  claim before runner.run_all(plan, names) {
+  claim before runner.run_all(plan, inflows) {
     plan.timeout == options.timeout
       and plan.start_level == options.start_level
       and (if options.jobs is some(jobs) { plan.jobs == jobs })
       and identical(plan.storage, options.storage.path())
       and identical(plan.outflow, options.outflow.path())
-      and identical(plan.folder, options.members.path())
-      and any io.list_names(path) returned listed {
-        identical(path, plan.folder) and names == listed.filter(name => is_member(name))
+      and any Folder.read(given) returned folder {
+        identical(given, options.members) and identical(inflows, folder.inflows())
       }
   }
 
@@ -96,37 +93,25 @@ fn run(options: Options) -> u8 {
       and identical(ran, members)
   }
 
-  claim if succeeds and result != 2 {
+  claim if succeeds {
     any report.text(_, _) returned text {
       any outlook.text(_, _) returned more { io.printed() == text.bytes + more.bytes }
     }
   }
 
-  // The exit code says whether any member was excluded, or else that there were none to run.
+  // The exit code says whether any member was excluded.
   claim if succeeds {
-    if runner.run_all called {
-      any runner.run_all(_, _) returned members {
-        result == if members.all(member => is_completed(member)) { 0 } else { 1 }
-      }
-    } else {
-      result == 2
-        and any io.list_names(_) returned listed { not listed.any(name => is_member(name)) }
+    any runner.run_all(_, _) returned members {
+      result == if members.all(member => is_completed(member)) { 0 } else { 1 }
     }
   }
 
-  folder = options.members.path()
-  names =
-    io.list_names(folder).filter(name => not name.starts_with(".") and not name.ends_with("~"))
-  if names.is_empty() {
-    return io.report(no_report, "spillodds: there are no members in {options.members}")
-  }
-
+  inflows = Folder.read(options.members).inflows()
   plan = runner.Plan {
     router: options.router,
     storage: options.storage.path(),
     outflow: options.outflow.path(),
     start_level: options.start_level,
-    folder,
     jobs: options.jobs else cores.count(),
     timeout: options.timeout,
     query: Frozen.of(Query.new(options.crest, options.levels, options.hours)),
@@ -135,7 +120,7 @@ fn run(options: Options) -> u8 {
   storage = Table.read(plan.storage)
   outflow = Table.read(plan.outflow)
   var log = Backlog.new()
-  members = with Log = edit log { runner.run_all(plan, names) } catch e {
+  members = with Log = edit log { runner.run_all(plan, inflows) } catch e {
     log.finish()
     fail e
   }
@@ -163,6 +148,8 @@ fn main() -> u8 {
   run(options) catch e {
     match e {
       io.Error(cause) => io.report(no_report, "spillodds: {cause}")
+      ensemble.NoMembers(cause) =>
+        io.report(no_report, "spillodds: there are no members in {cause.folder}")
       runner.CannotRun(cause) =>
         io.report(no_report, "spillodds: can't run {options.router.text()}: {cause.reason}")
       TablesChanged(cause) => {

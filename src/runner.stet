@@ -4,6 +4,7 @@ import cli
 import exec { any_argument }
 import logging
 import tasks
+import ./ensemble { Inflow }
 import ./message { Message }
 import ./odds { Ending, Member }
 import ./output { Level, Output }
@@ -19,7 +20,6 @@ pub data Plan {
   storage: Path,
   outflow: Path,
   start_level: Level,
-  folder: Path,  // It holds each member's hydrograph.
   jobs: Jobs,
   timeout: Timeout,
   query: Frozen<Query>,
@@ -70,10 +70,10 @@ spec fn is_own(run: Run, key: Int) -> Bool {
     and if run.ending is some(ending) { has_ended(key, ending) }
 }
 
-// Returns the members in the order of `names`. If it fails, the runs in progress are killed.
-pub fn run_all(plan: Plan, names: [Text]) -> List<Member> {
+// Returns the members in the order of `inflows`. If it fails, the runs in progress are killed.
+pub fn run_all(plan: Plan, inflows: [Inflow]) -> List<Member> {
   claim if succeeds {
-    result.size == names.size and every i in 0..names.size { result[i].name == names[i] }
+    result.size == inflows.size and every at, inflow in inflows { result[at].name == inflow.name }
   }
 
   // Each member has the output, the message and the ending of the run whose key is its position.
@@ -90,11 +90,11 @@ pub fn run_all(plan: Plan, names: [Text]) -> List<Member> {
   }
 
   // The members are started in order, once each, and each with its position as its key.
-  claim before start(_, key, given, name) {
-    key == start.calls.size and name == names[key] and identical(given, plan)
+  claim before start(_, key, given, inflow) {
+    key == start.calls.size and identical(inflow, inflows[key]) and identical(given, plan)
   }
 
-  claim if succeeds { start.calls.size == names.size }
+  claim if succeeds { start.calls.size == inflows.size }
   claim never uses exec.start except [start]
 
   // Each run is timed against the timeout that was asked for, and nothing else stops it.
@@ -102,7 +102,7 @@ pub fn run_all(plan: Plan, names: [Text]) -> List<Member> {
     timer.limit == plan.timeout and key == Timeouts.start.calls.size and start.calls.size == key + 1
   }
 
-  claim if succeeds { Timeouts.start.calls.size == names.size }
+  claim if succeeds { Timeouts.start.calls.size == inflows.size }
   claim before Timeouts.next_expired(timer) { timer.limit == plan.timeout }
   claim before Children<Size>.stop(_, key) {
     last Timeouts.next_expired returned some(expired) and expired == key
@@ -118,7 +118,12 @@ pub fn run_all(plan: Plan, names: [Text]) -> List<Member> {
     }
   }
 
-  var runs = names.map(name => Run { name, output: Output.new(plan.query), message: Message.new() })
+  var runs = inflows.map(inflow => Run {
+    name: inflow.name,
+    output: Output.new(plan.query),
+    message: Message.new(),
+  })
+
   var routers = Children<Size>.new(max_queued_bytes: 0)  // The keys are positions in `runs`.
   var timeouts = Timeouts.new(plan.timeout)
   var started = 0, ended = 0
@@ -127,7 +132,7 @@ pub fn run_all(plan: Plan, names: [Text]) -> List<Member> {
     invariant every at, run in runs { is_own(run, at) }
 
     if started < runs.size and started - ended < plan.jobs {
-      start(edit routers, started, plan, runs[started].name)
+      start(edit routers, started, plan, inflows[started])
       timeouts.start(started)
       started += 1
 
@@ -160,14 +165,14 @@ pub fn run_all(plan: Plan, names: [Text]) -> List<Member> {
   runs.map(run => run.member())
 }
 
-fn start(edit routers: Children<Size>, key: Size, plan: Plan, name: Str) {
+fn start(edit routers: Children<Size>, key: Size, plan: Plan, inflow: Inflow) {
   claim exec.start.calls.size == 1 and Children.add.calls.size == 1
   claim before Children<Size>.add(key: added) { added == key }
 
-  inflow: Path = "{plan.folder}/{name}"
+  hydrograph: Path = "{inflow.folder}/{inflow.file_name}"
 
   // Without the `--`, a starting level below the datum would be refused as an option.
-  command: Command = "{plan.router.setting()} -- {any_argument(plan.storage)} {any_argument(plan.outflow)} {any_argument(inflow)} {plan.start_level}"
+  command: Command = "{plan.router.setting()} -- {any_argument(plan.storage)} {any_argument(plan.outflow)} {any_argument(hydrograph)} {plan.start_level}"
 
   // The router may be wrapped in a script, and killing a tree kills all that the script started.
   options = exec.Start { output: :pipe, error: :pipe, group: :tree(0s) }
