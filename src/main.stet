@@ -4,7 +4,7 @@ import cli
 import cores
 import io
 import ./backlog { Backlog }
-import ./ensemble { Folder }
+import ./ensemble
 import ./odds { is_completed }
 import ./outlook
 import ./output { Level }
@@ -12,6 +12,8 @@ import ./query { Hours, Levels, Query }
 import ./report
 import ./runner { Jobs, Timeout }
 import ./tables { Table }
+
+type Folders = List<cli.File> where it.size > 0
 
 // Routes each member of an inflow ensemble through a reservoir, and reports the odds of a spill.
 data Options {
@@ -22,13 +24,11 @@ data Options {
   crest: Level,            // the level of the spillway's crest
   jobs: Jobs?,             // how many members to run at once (default: one for each core)
   timeout: Timeout = 60s,  // kill a member's run after this long
-  members: cli.File,       // a folder with one inflow hydrograph for each member
+  members: Folders,        // one or more folders, with an inflow hydrograph for each member
   levels: List<Levels>,    // add an outlook for these levels, as well as the crest
   hours: List<Hours>,      // add an outlook for these whole hours from time zero
 }
 
-// Keep the lists after `members`, or `stet needs` can't tell that it's the only operand that's
-// read.
 Options is cli.Cli {
   router as "--router PROGRAM"
   start_level as "--start-level METRES"
@@ -61,10 +61,12 @@ fn run(options: Options) -> u8 {
       and (if options.jobs is some(jobs) { plan.jobs == jobs })
       and identical(plan.storage, options.storage.path())
       and identical(plan.outflow, options.outflow.path())
-      and any Folder.read(given) returned folder {
-        identical(given, options.members) and identical(inflows, folder.inflows())
+      and any ensemble.list(folders) returned listed {
+        identical(folders, options.members) and identical(inflows, listed)
       }
   }
+
+  claim if fails ensemble.NoMembers(_) { ensemble.list failed _ }
 
   // The tables are read before the first run and after the last, and the report depends on that.
   claim before runner.run_all(_, _) { io.read.calls.size == 2 and io.read never failed }
@@ -106,7 +108,7 @@ fn run(options: Options) -> u8 {
     }
   }
 
-  inflows = Folder.read(options.members).inflows()
+  inflows = ensemble.list(options.members)
   plan = runner.Plan {
     router: options.router,
     storage: options.storage.path(),

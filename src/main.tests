@@ -2,7 +2,8 @@
 import exec { Script, ScriptStep }
 import server/scenarios { CommandResult, run_command, start_command, write_file }
 
-const arguments = "in --router pool --storage s --outflow o --start-level 100 --crest 105"
+const reservoir = "--router pool --storage s --outflow o --start-level 100 --crest 105"
+const arguments = "in {reservoir}"
 const low = "0 100.000\n60 104.000\nEND 2\n"
 const high = "0 100.000\n60 105.001\nEND 2\n"
 
@@ -15,10 +16,11 @@ fn with_tool(scene: fn()) {
   scenarios.run(main, autostart: false, files: [("s", table_bytes), ("o", table_bytes)], scene)
 }
 
-// Adds a member, and says what the router does with it.
-fn add_member(name: Str, script: Script) {
-  write_file("in/{name}", "")
-  Exec.register("pool", script, ["./in/{name}"])
+// Adds a member, and says what the router does with it. The router is given the folder with any
+// slashes that it ends in on the command line, so `folder` needs those too.
+fn add_member(name: Str, script: Script, folder: Str = "in") {
+  write_file("{folder}/{name}", "")
+  Exec.register("pool", script, ["./{folder}/{name}"])
 }
 
 fn prints(text: Str, after: Duration = 0s) -> Script {
@@ -442,6 +444,173 @@ test "an empty or bad item runs nothing, and the message names its option" {
     result = run_command("{arguments} --hours 1 --levels 1 {option}={list}")
     expect result.exit_code == 2 and result.stdout == "" and Exec.calls.is_empty()
     expect result.stderr.starts_with("spillodds: {option}")
+  })
+}
+
+// The output of a run that starts at 102 m, and then has these levels an hour apart.
+fn hourly(levels: [Str], is_whole: Bool = true) -> Text {
+  var text = "0 102.000\n"
+  for step, level in levels { text.add("{(step + 1) * 3600} {level}\n") }
+  if is_whole { text.add("END {levels.size + 1}\n") }
+  text
+}
+
+test "several folders are pooled, folder by folder in the order given" {
+  with_tool(() => {
+    add_member("m1", prints(hourly(["106.000"])), "west")
+    add_member("m2", prints(hourly(["105.000"])), "west")
+    add_member("m10", prints(hourly(["103.000"])), "west")
+    add_member("m1", prints(hourly(["104.000"])), "east")
+    add_member("m2", prints(hourly(["105.001"])), "east")
+    result = run_command("{reservoir} west east")
+    expect result.exit_code == 0 and Exec.calls.size == 5
+    expect result.stderr.contains(`info: completed member="east/m2" levels=2`)
+    expect result.stdout == """
+      member    peak (m)  outcome
+      west/m1    106.000  spill
+      west/m10   103.000  dry
+      west/m2    105.000  dry
+      east/m1    104.000  dry
+      east/m2    105.001  spill
+
+      Crest: 105.000 m
+      Spill odds: 40.0% (2 of 5 completed members)
+      Excluded: 0 of 5 members
+
+      """
+  })
+}
+
+test "a name begins with its folder as it was written, less the slashes at its end" {
+  with_tool(() => {
+    add_member(
+      "a",
+      Script { steps: [:stdout(hourly(["104.000"])), :stderr(extended)] },
+      "cycle/06//",
+    )
+    add_member("b", prints(hourly(["106.000"], is_whole: false)), "cycle/06//")
+    add_member(".hidden", prints(high), "cycle/06//")
+    add_member("a~", prints(high), "cycle/06//")
+    add_member("a", prints(hourly(["107.000"])), "cycle/00")
+    add_member("b", Script { steps: [:stdout(hourly(["103.000"]))], code: 3 }, "cycle/00")
+    result = run_command("{reservoir} cycle/06// ./cycle/00")
+    expect result.exit_code == 1
+    expect result.stderr.contains(`warn: truncated output member="cycle/06/b" levels=2`)
+    expect result.stdout == """
+      member        peak (m)  outcome
+      cycle/06/a     104.000  dry, with a warning
+      cycle/06/b     106.000  excluded: truncated output, already above the crest
+      ./cycle/00/a   107.000  spill
+      ./cycle/00/b   103.000  excluded: failed with exit code 3
+
+      Crest: 105.000 m
+      Spill odds: 50.0% (1 of 2 completed members)
+      Excluded: 2 of 4 members, 1 already above the crest
+      Warnings: 1 of 2 completed members (see the log)
+
+      """
+  })
+}
+
+test "several folders have one outlook, and a tie goes to the first in the report" {
+  with_tool(() => {
+    add_member("z", prints(hourly(["104.000", "106.000"])), "west/")
+    add_member("y", prints(hourly(["103.000", "104.000"])), "west/")
+    add_member("a", prints(hourly(["104.000", "106.500"])), "east")
+    add_member("b", prints(hourly(["104.500"], is_whole: false)), "east")
+    result = run_command("{reservoir} --levels 104,106 --hours 1 west/ east")
+    expect result.exit_code == 1
+    expect result.stdout == """
+      member  peak (m)  outcome
+      west/y   104.000  dry
+      west/z   106.000  spill
+      east/a   106.500  spill
+      east/b   104.500  excluded: truncated output
+
+      Crest: 105.000 m
+      Spill odds: 66.7% (2 of 3 completed members)
+      Excluded: 1 of 4 members
+
+      level (m)  by (h)   above   odds  range over all members
+        104.000       1  0 of 3   0.0%  25.0% to 25.0%
+        104.000     end  2 of 3  66.7%  75.0% to 75.0%
+        105.000       1  0 of 3   0.0%  0.0% to 25.0%
+        105.000     end  2 of 3  66.7%  50.0% to 75.0%
+        106.000       1  0 of 3   0.0%  0.0% to 25.0%
+        106.000     end  1 of 3  33.3%  25.0% to 50.0%
+
+      Earliest above 104.000 m: east/b (excluded), after 1:00:00
+      Earliest above 105.000 m: west/z, after 2:00:00
+      Earliest above 106.000 m: east/a, after 2:00:00
+
+      """
+  })
+}
+
+test "with one folder, the names are the members' own" {
+  with_tool(() => {
+    add_member("a", prints(hourly(["104.000"])), "in/")
+    add_member("b", prints(hourly(["106.000"]), 1s), "in/")
+    result = run_command("{reservoir} --hours 1 in/")
+    expect result.exit_code == 0
+    expect result.stderr.lines()
+      == [`info: completed member="a" levels=2`, `info: completed member="b" levels=2`]
+    expect result.stdout == """
+      member  peak (m)  outcome
+      a        104.000  dry
+      b        106.000  spill
+
+      Crest: 105.000 m
+      Spill odds: 50.0% (1 of 2 completed members)
+      Excluded: 0 of 2 members
+
+      level (m)  by (h)   above   odds  range over all members
+        105.000       1  1 of 2  50.0%  50.0% to 50.0%
+        105.000     end  1 of 2  50.0%  50.0% to 50.0%
+
+      Earliest above 105.000 m: b, after 1:00:00
+
+      """
+  })
+}
+
+test "--jobs is shared by the folders, and none waits for the one before it" {
+  with_tool(() => {
+    add_member("m", prints(high, 30s), "first")
+    for n in 0..3 { add_member("m{n}", prints(low, 10s), "second") }
+    for n in 0..2 { add_member("m{n}", prints(low, 10s), "third") }
+    began = Clock.monotonic()
+    expect run_command("{reservoir} --jobs 2 first second third").exit_code == 0
+
+    // The second folder runs beside the first, a member at a time, and then the third has both
+    // places.
+    expect 40s <= Clock.monotonic() - began < 41s
+  })
+}
+
+test "if any folder can't be listed or has no members, nothing is run, and the first is named" {
+  (folders, message) = each(
+    ("east late west", "there are no members in late"),
+    ("east nowhere", `"nowhere": no such file or folder`),
+    ("east late nowhere", "there are no members in late"),
+    ("nowhere late east", `"nowhere": no such file or folder`),
+    ("east west/m1 late", `"west/m1": it isn't a folder`),
+  )
+
+  with_tool(() => {
+    for folder in ["east", "west"] { add_member("m1", prints(low), folder) }
+    for name in [".partial", "m1~"] { add_member(name, prints(high), "late") }
+    expect run_command("{reservoir} {folders}")
+      == CommandResult { exit_code: 2, stderr: "spillodds: {message}\n" }
+    expect Exec.calls.is_empty()
+  })
+}
+
+test "giving no folder is refused" {
+  with_tool(() => {
+    result = run_command(reservoir)
+    expect result.exit_code == 2 and result.stdout == "" and Exec.calls.is_empty()
+    expect result.stderr.contains("MEMBERS")
   })
 }
 
