@@ -5,12 +5,18 @@ import io
 // A member that's yet to be run: its name in the report and the log, and where its hydrograph is.
 pub data Inflow { name: Text, folder: Path, file_name: Text }
 
+// `repeats` has each folder that had already been given, under any name, as it was written.
+pub data Ensemble { inflows: List<Inflow>, repeats: List<Text> }
+
 pub data NoMembers { folder: cli.File }
 
 // It's neither hidden nor an editor's backup.
 spec fn is_member(name: [u8]) -> Bool { name.first() != '.' and name.last() != '~' }
 
-data Folder { given: cli.File, file_names: List<Text> }
+// It's the same however a folder is spelled, and through any links.
+data Identity { device: Int, inode: Int }
+
+data Folder { given: cli.File, identity: Identity, file_names: List<Text> }
 
 fn Folder.read(given: cli.File) -> Folder {
   claim if succeeds {
@@ -22,6 +28,13 @@ fn Folder.read(given: cli.File) -> Folder {
       }
   }
 
+  claim if succeeds {
+    any io.stat(path) returned some(stat) {
+      identical(path, given.path())
+        and result.identity == Identity { device: stat.device, inode: stat.inode }
+    }
+  }
+
   claim if fails NoMembers(_) {
     any io.list_names(_) returned listed { not listed.any(name => is_member(name)) }
   }
@@ -29,19 +42,20 @@ fn Folder.read(given: cli.File) -> Folder {
   file_names = io.list_names(given.path())
     .filter(name => not name.starts_with(".") and not name.ends_with("~"))
   if file_names.is_empty() { fail NoMembers { folder: given } }
-  Folder { given, file_names }
+  stat = io.stat(given.path()) else fail io.error(given.path(), :missing)
+  Folder { given, identity: Identity { device: stat.device, inode: stat.inode }, file_names }
 }
 
 // Reads all of the folders, and fails at the first that can't be listed or has no members.
-pub fn list(given: [cli.File]) -> List<Inflow> {
+pub fn list(given: [cli.File]) -> Ensemble {
   claim before Folder.read(folder) {
     Folder.read never failed and identical(folder, given[Folder.read.calls.size])
   }
 
   claim fails == Folder.read failed _
   claim if succeeds {
-    Folder.read.calls.size == given.size and any pool(folders) returned inflows {
-      identical(result, inflows) and folders.size == given.size and every at, folder in folders {
+    Folder.read.calls.size == given.size and any pool(folders) returned pooled {
+      identical(result, pooled) and folders.size == given.size and every at, folder in folders {
         Folder.read.calls[at].result is some(read) and identical(folder, read)
       }
     }
@@ -50,15 +64,23 @@ pub fn list(given: [cli.File]) -> List<Inflow> {
   pool(given.map(folder => Folder.read(folder)))
 }
 
-// Folders may have the same names in them, so with several, each name begins with its folder.
-fn pool(folders: [Folder]) -> List<Inflow> {
-  var inflows = List<Inflow>()
+// A folder only counts where it's first given, or its members would weigh double.
+fn pool(folders: [Folder]) -> Ensemble {
+  var inflows = List<Inflow>(), repeats = List<Text>(), seen = Set<Identity>()
   for folder in folders {
+    if seen.has(folder.identity) {
+      repeats.push(folder.given.text())
+      continue
+    }
+
+    seen.add(folder.identity)
+
+    // Folders may have the same names in them, so with several, each name begins with its folder.
     prefix = if folders.size > 1 { "{folder.given.text().trim_end_chars("/")}/" } else { "" }
     for file_name in folder.file_names {
       inflows.push(Inflow { name: prefix + file_name, folder: folder.given.path(), file_name })
     }
   }
 
-  inflows
+  Ensemble { inflows, repeats }
 }

@@ -3,6 +3,7 @@
 import cli
 import cores
 import io
+import logging
 import ./backlog { Backlog }
 import ./ensemble
 import ./odds { is_completed }
@@ -62,7 +63,7 @@ fn run(options: Options) -> u8 {
       and identical(plan.storage, options.storage.path())
       and identical(plan.outflow, options.outflow.path())
       and any ensemble.list(folders) returned listed {
-        identical(folders, options.members) and identical(inflows, listed)
+        identical(folders, options.members) and identical(inflows, listed.inflows)
       }
   }
 
@@ -108,7 +109,7 @@ fn run(options: Options) -> u8 {
     }
   }
 
-  inflows = ensemble.list(options.members)
+  found = ensemble.list(options.members)
   plan = runner.Plan {
     router: options.router,
     storage: options.storage.path(),
@@ -122,7 +123,13 @@ fn run(options: Options) -> u8 {
   storage = Table.read(plan.storage)
   outflow = Table.read(plan.outflow)
   var log = Backlog.new()
-  members = with Log = edit log { runner.run_all(plan, inflows) } catch e {
+  members = with Log = edit log {
+    for folder in found.repeats {
+      logging.warn("a repeated folder only counts once", [("folder", "{folder}")])
+    }
+
+    runner.run_all(plan, found.inflows)
+  } catch e {
     log.finish()
     fail e
   }

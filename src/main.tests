@@ -606,6 +606,22 @@ test "if any folder can't be listed or has no members, nothing is run, and the f
   })
 }
 
+test "a folder that's given again only counts once, however it's spelled, and the log says so" {
+  again = each("east", "east/", "./east", "west/../east")
+  with_tool(() => {
+    add_member("m", prints(high), "east")
+    add_member("m", prints(low, 1s), "west")
+    once = run_command("{reservoir} --hours 0 east west")
+    twice = run_command("{reservoir} --hours 0 east {again} west")
+    expect twice.exit_code == 0 and Exec.calls.size == 4
+    expect twice.stdout == once.stdout and once.stdout.contains("(1 of 2 completed members)")
+    expect twice.stderr
+      == "warn: a repeated folder only counts once folder=\"{again}\"\n" + once.stderr
+    expect run_command("{reservoir} east {again}").stdout.lines()[1..3]
+      == ["east/m   105.001  spill", ""]
+  })
+}
+
 test "giving no folder is refused" {
   with_tool(() => {
     result = run_command(reservoir)
