@@ -23,7 +23,7 @@ That prints:
     Spill odds: 80.0% (4 of 5 completed members)
     Excluded: 0 of 5 members
 
-Everything in the members' folder is a member, unless its name begins with a dot or ends in `~`. Any other copy, such as `m1.txt.bak`, is a member and counts in the odds. `--jobs N` sets how many run at once (one for each core by default), and `--timeout 90s` how long each may take (60 s by default).
+Everything in a members' folder is a member, unless its name begins with a dot or ends in `~`. Any other copy, such as `m1.txt.bak`, is a member and counts in the odds. `--jobs N` sets how many run at once (one for each core by default), and `--timeout 90s` how long each may take (60 s by default).
 
 A member is excluded if its run timed out, was killed or failed, or if its output was truncated or garbled. Its row says which, and gives the largest level that it printed before then. If that's above the crest, the row says so, and the summary counts such rows, as in `Excluded: 1 of 2 members, 1 already above the crest`. Standard error has a log line for each member, with any error or warning from the router.
 
@@ -34,6 +34,34 @@ Swapped tables can go unnoticed, so check which is `--storage` and which is `--o
 Both tables are read before the first run, and again after the last. If one can't be read at the start, nothing is run. If its bytes differ at the end, or it can no longer be read, the log is written but there's no report. Either way, a message names the table. A change that's undone before the end goes unnoticed.
 
 The exit code is 0 if every member completed, 1 if any was excluded, and 2 if there's no report.
+
+## Several folders
+
+To pool the ensembles of several weather centres or forecast cycles, give each one's folder, as in `east west` or `cycles/*`.
+
+    out/spillodds --router out/levelpool --storage example/storage.txt \
+      --outflow example/outflow.txt --start-level 102 --crest 105 example/members example/earlier
+
+That prints:
+
+    member                  peak (m)  outcome
+    example/members/m1.txt   103.669  dry
+    example/members/m2.txt   105.178  spill
+    example/members/m3.txt   105.544  spill
+    example/members/m4.txt   106.569  spill
+    example/members/m5.txt   107.297  spill
+    example/earlier/m1.txt   103.894  dry
+    example/earlier/m2.txt   105.412  spill
+
+    Crest: 105.000 m
+    Spill odds: 71.4% (5 of 7 completed members)
+    Excluded: 0 of 7 members
+
+There's one report, with one summary and one outlook. Members weigh the same, so a larger folder weighs more. The rows go folder by folder, in the order given. `--jobs` is shared by all the folders, and none waits for the one before it.
+
+With several folders, a member's name is its folder as it was written, less any slashes at its end, then a slash and its own name. The rows, the log and the Earliest lines all use it.
+
+If any folder can't be listed or has no members, nothing is run, the exit code is 2, and a message names the first such folder. A folder that's given again, under any spelling or through a link, only counts where it's first given, and the log warns of the repeat.
 
 ## An outlook: how high, and how soon
 

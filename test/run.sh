@@ -29,6 +29,19 @@ expect_exit 0 forecast --hours 12,24 members
 expect_text out '105.000      12  0 of 5   0.0%'
 expect_text out '105.000      24  3 of 5  60.0%'
 
+# So is the report on two folders.
+mkdir example
+cp -R members earlier example
+expect_exit 0 forecast example/members example/earlier
+sed -n '/^    member   *  peak/,/^    Excluded:/{s/^    //;p;}' "$project/README.md" | diff - out
+
+# A link to a folder that's already given adds no members.
+mv out expected
+ln -s members example/latest
+expect_exit 0 forecast example/members example/latest example/earlier
+diff expected out
+expect_text err 'warn: a repeated folder only counts once folder="example/latest"'
+
 # Each peak is the largest level that the router prints when it's run by hand.
 for member in $(ls members); do
   peak=$(./levelpool storage.txt outflow.txt "members/$member" 102 |
@@ -70,6 +83,14 @@ cp members/m1.txt "odd/$(printf 'caf\351')"
 ln -s ../members/m5.txt odd/link
 expect_exit 0 forecast odd
 expect_text out '(1 of 3 completed members)'
+
+# So may a folder, and its name can't add a line to the report.
+odd_folder=$(printf -- '-caf\351\nb')
+mv -- odd "$odd_folder"
+expect_exit 0 forecast -- "$odd_folder" "$PWD/earlier/"
+expect_text out '(2 of 5 completed members)'
+expect_text out "$PWD/earlier/m1.txt "
+test "$(wc -l < out)" = 10
 
 rm levelpool
 expect_exit 2 forecast members
