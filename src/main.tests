@@ -1,5 +1,6 @@
 // These tests run the real main on a simulated machine, with scripted routers and simulated time.
 import exec { Script, ScriptStep }
+import random
 import server/scenarios { CommandResult, run_command, start_command, write_file }
 
 const reservoir = "--router pool --storage s --outflow o --start-level 100 --crest 105"
@@ -735,7 +736,8 @@ fn Routed.text(self) -> Text {
 }
 
 // Half of each run's output comes later, and no two runs end together, so the log has one order.
-fn add_routings(runs: [Routed]) {
+// Each goes in the folder at its position in `folders`, or else in "in".
+fn add_routings(runs: [Routed], folders: [Text] = []) {
   for n, run in runs {
     text = run.text()
     var steps: List<ScriptStep> = [
@@ -744,7 +746,8 @@ fn add_routings(runs: [Routed]) {
       :stdout(text[text.size / 2..]),
     ]
     if run.fate is :hangs { steps.push(:sleep(1h)) }
-    add_member("m{n}", Script { steps, code: if run.fate is :fails_at_end { 1 } else { 0 } })
+    script = Script { steps, code: if run.fate is :fails_at_end { 1 } else { 0 } }
+    add_member("m{n}", script, folders.get(n) else "in")
   }
 }
 
@@ -815,6 +818,40 @@ test "the outlook matches a model, and changes nothing else" (runs: Routings, as
     expect Exec.calls.size == 2 * runs.size
     added = result.stdout.strip_prefix(plain.stdout) else panic("the report has changed")
     expect added.lines().map(line => line.words().list().join(" ")) == rows + earliest
+  })
+}
+
+// The summary and the outlook's table, which come after the rows and before the Earliest lines.
+fn totals_in(printed: Str) -> Text { printed.split_text("\n\n").list()[1..3].join("\n\n") }
+
+test "however the members are divided among folders, only their names and order change" (
+  runs: Routings,
+  asked: Asked,
+  seed: u64,
+  jobs: u8,
+) {
+  var rng = random.new(seed), order: List<Text> = ["a", "b", "c"]
+  folders = runs.map(_ => "{order[rng.below(3)]}")
+  rng.shuffle(edit order)
+  order.retain(folder => folders.has(folder))
+  options = "{reservoir} --jobs {jobs % 5 + 1} --timeout 10s {asked.options()}"
+  with_tool(() => {
+    add_routings(runs)
+    add_routings(runs, folders)
+    together = run_command("{options} in")
+    divided = run_command("{options} {order.join(" ")}")
+    expect divided.exit_code == together.exit_code and Exec.calls.size == 2 * runs.size
+    expect totals_in(divided.stdout) == totals_in(together.stdout)
+
+    var rows = List<Text>()
+    for folder in order {
+      prefix = if order.size == 1 { "" } else { "{folder}/" }
+      for n, row in together.stdout.lines()[1..=runs.size] {
+        if folders[n] == folder { rows.push(prefix + row.words().list().join(" ")) }
+      }
+    }
+
+    expect divided.stdout.lines()[1..=runs.size].map(row => row.words().list().join(" ")) == rows
   })
 }
 

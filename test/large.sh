@@ -1,6 +1,6 @@
 #!/bin/sh
 # Runs a large ensemble, and a member whose output is far larger than a pipe, with and without
-# an outlook.
+# an outlook, and from one folder and from many.
 set -eu
 . "$(dirname "$0")/helpers.sh"
 build_router
@@ -32,6 +32,19 @@ expect_text out '    0.750     end  250 of 1000  25.0%  25.0% to 25.0%'
 expect_text out '  400.000     111    0 of 1000   0.0%  0.0% to 99.9%'
 expect_text out '  400.000     112    1 of 1000   0.1%  0.1% to 100.0%'
 expect_text out 'Earliest above 400.000 m: long, after 111:06:41'
+
+# With a folder for each member, in the opposite order, the summary and the outlook's table stay.
+totals() { sed -n '/^Crest:/,/^Earliest/p' out | grep -v '^Earliest'; }
+totals > expected
+folders=$(ls -r members | sed 's|^|each/|')
+mkdir each $folders
+for folder in $folders; do mv "members/${folder#each/}" "$folder/m"; done
+expect_exit 0 "$PROGRAM" --router ./levelpool --storage tank --outflow closed \
+  --start-level 0 --crest 0.75 --jobs 64 --levels 400 $hours $folders
+totals | diff expected -
+sed -n '2,1001s|/m .*||p' out > order
+expect_all order $folders
+expect_text out 'Earliest above 400.000 m: each/long/m, after 111:06:41'
 
 # Long lists mustn't slow the reading down enough to time a run out, even if its times run backward.
 mkdir backward
