@@ -61,26 +61,95 @@ pub fn list(given: [cli.File]) -> Ensemble {
     }
   }
 
-  pool(given.map(folder => Folder.read(folder)))
+  var folders = List<Folder>()
+  for at, folder in given {
+    invariant folders.size == at and Folder.read.calls.size == at
+    invariant every done, kept in folders {
+      Folder.read.calls[done].result is some(read) and identical(kept, read)
+    }
+
+    folders.push(Folder.read(folder))
+  }
+
+  pool(folders)
+}
+
+// It's the folder as it was written, less any slashes at its end, then a slash and the file's name.
+spec fn is_full_name(name: [u8], written: [u8], file_name: [u8]) -> Bool {
+  kept = name.size - file_name.size - 1
+  0 <= kept <= written.size
+    and name == written[..kept] + "/" + file_name
+    and written[..kept].last() != '/'
+    and every at in kept..written.size { written[at] == '/' }
+}
+
+spec fn is_inflow_of(inflow: Inflow, folder: Folder, file_name: [u8], is_alone: Bool) -> Bool {
+  identical(inflow.folder, folder.given.path())
+    and inflow.file_name == file_name
+    and if is_alone {
+      inflow.name == file_name
+    } else {
+      is_full_name(inflow.name, folder.given.text(), file_name)
+    }
+}
+
+// They're the members of each folder in turn, but for a folder that's the same as an earlier one.
+spec fn are_inflows_of(inflows: [Inflow], folders: [Folder], is_alone: Bool) -> Bool {
+  last = folders.last() else return inflows.size == 0
+  earlier = folders[..folders.size - 1]
+  if earlier.any(folder => folder.identity == last.identity) {
+    return are_inflows_of(inflows, earlier, is_alone)
+  }
+
+  first = inflows.size - last.file_names.size
+  first >= 0
+    and are_inflows_of(inflows[..first], earlier, is_alone)
+    and every at, file_name in last.file_names {
+      is_inflow_of(inflows[first + at], last, file_name, is_alone)
+    }
 }
 
 // A folder only counts where it's first given, or its members would weigh double.
 fn pool(folders: [Folder]) -> Ensemble {
+  claim are_inflows_of(result.inflows, folders, folders.size == 1)
+
+  // The harm would be a smaller ensemble that nobody is told of.
+  claim every folder in folders {
+    result.repeats.has(folder.given.text()) or every file_name in folder.file_names {
+      any inflow in result.inflows {
+        identical(inflow.folder, folder.given.path()) and inflow.file_name == file_name
+      }
+    }
+  }
+
   var inflows = List<Inflow>(), repeats = List<Text>(), seen = Set<Identity>()
-  for folder in folders {
+  for at, folder in folders {
+    invariant are_inflows_of(inflows, folders[..at], folders.size == 1)
+    invariant every identity: Identity {
+      seen.has(identity) == folders[..at].any(done => done.identity == identity)
+    }
+
     if seen.has(folder.identity) {
       repeats.push(folder.given.text())
       continue
     }
 
     seen.add(folder.identity)
-
-    // Folders may have the same names in them, so with several, each name begins with its folder.
-    prefix = if folders.size > 1 { "{folder.given.text().trim_end_chars("/")}/" } else { "" }
-    for file_name in folder.file_names {
-      inflows.push(Inflow { name: prefix + file_name, folder: folder.given.path(), file_name })
-    }
+    inflows.append(folder.inflows(is_alone: folders.size == 1))
   }
 
   Ensemble { inflows, repeats }
+}
+
+// Folders may have the same names in them, so with several, each name begins with its folder.
+fn Folder.inflows(self, is_alone: Bool) -> List<Inflow> {
+  claim result.size == @file_names.size
+    and every at, file_name in @file_names { is_inflow_of(result[at], self, file_name, is_alone) }
+
+  prefix = if is_alone { "" } else { "{@given.text().trim_end_chars("/")}/" }
+  @file_names.map(file_name => Inflow {
+    name: prefix + file_name,
+    folder: @given.path(),
+    file_name,
+  })
 }
