@@ -32,7 +32,7 @@ pub spec fn odds_text(spilling: Int, completed: Int) -> [u8] {
   fixed_point_text((2000 * spilling + completed) / (2 * completed), 1) + "%"
 }
 
-spec fn summary_text(members: [Member], crest: Level) -> [u8] {
+pub spec fn summary_text(members: [Member], crest: Level) -> [u8] {
   spilling = members.count(member => is_completed(member) and printed_above(member, crest))
   completed = members.count(member => is_completed(member))
   above = members.count(member => not is_completed(member) and printed_above(member, crest))
