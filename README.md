@@ -116,11 +116,18 @@ For any bytes that a run prints, in chunks of any size:
 - A member completes exactly when its run exits with 0, and its output is one or more levels followed by an END line that counts them. Every other member is excluded, and is never dry.
 - A completed member spills exactly when it printed a level above the crest.
 
+For any number of folders:
+
+- They're listed in the order given, as far as the first that can't be listed or has no members. If there is one, nothing is run and the exit code is 2.
+- The members are the names that each listing gives, in that order, unless they begin with a dot or end in `~`. A folder is passed over exactly when it has the same device and inode numbers as an earlier one.
+- With one folder, a member has its own name. With several, that follows its folder as it was written, less any slashes at its end, and one slash.
+- The same runs give the same summary, and the same cells in each row of the outlook's table, whatever the members' names and order. That a member's run is the same in any folder is only tested.
+
 For any number of members, whose runs overlap and end in any order:
 
-- Each name that the folder's listing gives, unless it begins with a dot or ends in `~`, is started once, and no other is. Its result has all the output that was read from its own run, none from any other, and its own run's ending.
+- Each member is started once, and nothing else is. Its result has all the output that was read from its own run, none from any other, and its own run's ending.
 - Each run gets a timer with the timeout that was asked for, and is only killed as overdue when that timer says so. No timer expires before the time that its own run was watched reaches that timeout. How watched time follows the clock, and that the timers are looked at promptly, are only tested.
-- The report has a row for each member, in the listing's order, with its name, its peak, and whether it spilled, was dry or was excluded.
+- The report has a row for each member, in the order above, with its name, its peak, and whether it spilled, was dry or was excluded.
 - A row says "with a warning" if its member completed, and its own run wrote anything but blank space to standard error. No other completed member's row does.
 - An excluded member's row ends with "already above the crest" exactly when it printed a level above the crest.
 - The summary has the right counts of spilling, completed and excluded members, of those with a warning, and of those that were already above the crest. Its odds are spilling over completed to the nearest 0.1%, and never round to 0% if a member spilled, or to 100% if one was dry.
@@ -133,19 +140,20 @@ For an outlook, whatever the runs print, with times of any size and in any order
 - Each row's counts, odds and range follow the rules above, from the lines that count for each member's peak. Its percentages are rounded and worded as the spill odds are.
 - Each Earliest line has the right member, mark and time, or says `none seen` exactly when no member printed a higher level.
 - The crest's `end` row counts the members that spilled. The count behind the odds never falls with a later hour, or rises with a higher level.
-- If runs are killed or cut short, the count behind a range's low end never rises, and the one behind its high end never falls. That leaves out a run that printed more after its END line, loses just that part, and still exits with 0, since it then looks like a healthy run.
+- If runs are killed or cut short, the count behind a range's low end never rises, and the one behind its high end never falls. That leaves out a run whose output is then whole and that exits with 0. It has completed, whatever it might have gone on to print.
 - An hour's range only ends at 0.0% if every run exited with 0, printed a level at or after that hour, and printed no higher level by then.
 
-The proofs stop at Stet's libraries. They rely on those to list the folder, to read the tables, to label each process's output and exit with the key that it was started under, and to kill it when asked. They cover the cells of the report's and the outlook's tables, and not their headings, how they're lined up, or how a control character in a name is shown. They don't show that the command ends, or that it never panics.
+The proofs stop at Stet's libraries. They rely on those to list and identify the folders, to read the tables, to label each process's output and exit with the key that it was started under, and to kill it when asked. They cover the cells of the report's and the outlook's tables, and not their headings, how they're lined up, or how a control character in a name is shown. They don't show that the command ends, or that it never panics.
 
 ## What's only tested
 
-- The C router. Its levels and its warning of a long step are compared with a separately written model's, on the example and on 200 generated reservoirs, and with answers worked out by hand. Each of its warnings is tested on both sides of its limit, and so are its main refusals. The example's report and outlook are compared with those above.
+- The C router. Its levels and its warning of a long step are compared with a separately written model's, on the example and on 200 generated reservoirs, and with answers worked out by hand. Each of its warnings is tested on both sides of its limit, and so are its main refusals. The example's reports and outlook are compared with those above.
 - The router's command line, which names the member's hydrograph, the tables and the starting level.
 - That overdue runs are killed on time, along with what they started, and that the timeouts stand still while the command is suspended.
 - The message that names a changed or unreadable table, and that the log is still written.
-- That no more than `--jobs` run at once.
-- Reading the options, including the items of `--levels` and `--hours`, their defaults, and the order of the names.
+- The message that names a folder that can't be listed or has no members, and that giving no folder is refused.
+- That no more than `--jobs` run at once over all the folders, and that no folder waits for the one before it.
+- Reading the options, including the items of `--levels` and `--hours`, their defaults, and the order of the names within a folder.
 - That asking for an outlook leaves the runs and the log as they were, and that long lists don't slow the reading enough to time a run out.
 - That a run keeps at most one time for each level and hour that was asked about, however much it prints. The program's real use of memory was only measured by hand.
 - The reason that a row gives for an exclusion, that such a row is never marked with a warning, and all of the log.
