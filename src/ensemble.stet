@@ -124,7 +124,6 @@ fn pool(folders: [Folder]) -> Ensemble {
 
   var inflows = List<Inflow>(), repeats = List<Text>(), seen = Set<Identity>()
   for at, folder in folders {
-    invariant are_inflows_of(inflows, folders[..at], folders.size == 1)
     invariant every identity: Identity {
       seen.has(identity) == folders[..at].any(done => done.identity == identity)
     }

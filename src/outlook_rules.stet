@@ -75,7 +75,6 @@ proof fn same_runs_count_alike(a: [Member], b: [Member], counts: fn(Member) -> B
   prove is_permutation(runs_a, runs_b) by { unfold are_same_runs(a, b) }
   permutation_size(runs_a, runs_b)
   permutation_filter(runs_a, runs_b, counts)
-  permutation_size(runs_a.filter(counts), runs_b.filter(counts))
   prove runs_a.count(counts) == a.count(counts)
   prove runs_b.count(counts) == b.count(counts)
 }
