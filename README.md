@@ -118,17 +118,18 @@ For any bytes that a run prints, in chunks of any size:
 
 For any number of folders:
 
-- They're listed in the order given, as far as the first that can't be listed or has no members. If there is one, nothing is run and the exit code is 2.
-- The members are the names that each listing gives, in that order, unless they begin with a dot or end in `~`. A folder is passed over exactly when it has the same device and inode numbers as an earlier one.
-- With one folder, a member has its own name. With several, that follows its folder as it was written, less any slashes at its end, and one slash.
+- If any folder can't be listed or has no members, nothing is run and the exit code is 2. They're tried in the order given, and the first failure ends the command.
+- Everything that's listed in a folder is a member, unless its name begins with a dot or ends in `~`. The members go folder by folder, in the order given.
+- A folder is passed over exactly when it repeats an earlier one, going by its device and inode numbers.
+- With one folder, a member has its own name. With several, its name is its folder as it was written, less any slashes at its end, then a slash and its own name.
 - The same runs give the same summary, and the same cells in each row of the outlook's table, whatever the members' names and order. That a member's run is the same in any folder is only tested.
 
 For any number of members, whose runs overlap and end in any order:
 
-- Each member is started once, and nothing else is. Its result has all the output that was read from its own run, none from any other, and its own run's ending.
-- Each run gets a timer with the timeout that was asked for, and is only killed as overdue when that timer says so. No timer expires before the time that its own run was watched reaches that timeout. How watched time follows the clock, and that the timers are looked at promptly, are only tested.
+- There's one run for each member, and no other. A member is judged by all that was read from its own run and by how that run ended, and never by another's. That the run is given the right files, and that its output and errors are captured, are only tested.
+- Each run has its own timer, and is only killed as overdue once that has reached `--timeout`. That the timers keep real time, so that the kill is neither early nor late, is only tested.
 - The report has a row for each member, in the order above, with its name, its peak, and whether it spilled, was dry or was excluded.
-- A row says "with a warning" if its member completed, and its own run wrote anything but blank space to standard error. No other completed member's row does.
+- A row says "with a warning" if its member completed, and anything but blank space was read from its run's standard error. No other completed member's row does.
 - An excluded member's row ends with "already above the crest" exactly when it printed a level above the crest.
 - The summary has the right counts of spilling, completed and excluded members, of those with a warning, and of those that were already above the crest. Its odds are spilling over completed to the nearest 0.1%, and never round to 0% if a member spilled, or to 100% if one was dry.
 - Nothing is run until both tables have been read. A report is only printed if both were read again after the last run, and gave the same bytes. If they did, it's never refused for a changed table.
@@ -139,16 +140,16 @@ For an outlook, whatever the runs print, with times of any size and in any order
 - There's one exactly when either option was given. Its levels are the crest and those in the lists, and its hours are those in the lists. Both rise, without repeats, and each level has a row for each hour and then for `end`.
 - Each row's counts, odds and range follow the rules above, from the lines that count for each member's peak. Its percentages are rounded and worded as the spill odds are.
 - Each Earliest line has the right member, mark and time, or says `none seen` exactly when no member printed a higher level.
-- The crest's `end` row counts the members that spilled. The count behind the odds never falls with a later hour, or rises with a higher level.
-- If runs are killed or cut short, the count behind a range's low end never rises, and the one behind its high end never falls. That leaves out a run whose output is then whole and that exits with 0. It has completed, whatever it might have gone on to print.
+- The crest's `end` row counts the members that spilled. The number of completed members that are above never falls with a later hour, or rises with a higher level.
+- Killing runs or cutting them short never narrows a range: no more members count toward its low end, and no fewer toward its high end. That leaves out a run whose output is then whole and that exits with 0. It has completed, whatever it might have gone on to print.
 - An hour's range only ends at 0.0% if every run exited with 0, printed a level at or after that hour, and printed no higher level by then.
 
-The proofs stop at Stet's libraries. They rely on those to list and identify the folders, to read the tables, to label each process's output and exit with the key that it was started under, and to kill it when asked. They cover the cells of the report's and the outlook's tables, and not their headings, how they're lined up, or how a control character in a name is shown. They don't show that the command ends, or that it never panics.
+The proofs stop at Stet's libraries. They rely on those to list and identify the folders, to read the tables, to pass on all of a run's output and its ending without mixing runs up, and to kill a run when asked. They cover the cells of the report's and the outlook's tables, and not their headings, how they're lined up, or how a control character in a name is shown. They don't show that the command ends, or that it never panics. That it accepts good folders and tables is only tested.
 
 ## What's only tested
 
 - The C router. Its levels and its warning of a long step are compared with a separately written model's, on the example and on 200 generated reservoirs, and with answers worked out by hand. Each of its warnings is tested on both sides of its limit, and so are its main refusals. The example's reports and outlook are compared with those above.
-- The router's command line, which names the member's hydrograph, the tables and the starting level.
+- How the router is started: that it's given the member's hydrograph, the tables and the starting level, and that its output and errors are captured.
 - That overdue runs are killed on time, along with what they started, and that the timeouts stand still while the command is suspended.
 - The message that names a changed or unreadable table, and that the log is still written.
 - The message that names a folder that can't be listed or has no members, and that giving no folder is refused.
