@@ -45,3 +45,28 @@ I saw each of these. None breaks the spec, but each could mislead a user. The fi
 - **Streams and options:** a closed or full log, a closed standard output, both on one file or socket, tables given as pipes, routers that can't be started, and extreme levels, hours, jobs and timeouts.
 - **The router:** over 1,000 random reservoirs agreed with a model of my own, to the millimetre.
 - **Size:** 40,000 members took 55 s. 1,000 members in 20 folders, with 601 levels and 361 hours, took 6 s.
+
+## 2027-01-07, of 0adc76c
+
+A second review of the same code, looking where the first didn't. I found no new bug. The log's bug above hasn't been mended.
+
+### For the owner to decide
+
+I saw each of these, on the example's tables with `--start-level 102 --crest 105`. An owner could have wanted any of them. The first six give misleading odds with exit code 0 and no warning.
+
+1. **A storage table that doesn't go low enough makes up water.** The level is held at the table's first row, as NOTES.md says, even if that row has water in it. I put 40 flows of 5 m³/s before each of the example's floods. The whole table gave 40.0%, and its rows from 102 m up gave 80.0%. `m2.txt` went from 102.447, dry, to 105.202, spill. Rising above a table draws a warning. Should falling below one?
+2. **A delivery that's still arriving passes for a smaller ensemble.** With only `m1.txt` there at the start, and the other four copied in during its run, the report was 0.0% of 1 member in place of 80.0% of 5. Rule 14 is only enforced for a folder that's missing or empty.
+3. **A forecast that ends while the level is still rising is plain dry.** The example's first six flows, with 6 in the header, gave 0.0%, and 0.0% to 0.0% at `end`. `m5.txt` ended at 104.315, and goes on to 107.297. Only asking for a later hour shows the doubt. The oldest of several pooled cycles is the likeliest to end too soon.
+4. **A step that's written in hours is read as seconds.** `3 21` for `10800 21` in the example's members gave 0.0%. The report doesn't show how long a forecast is.
+5. **A spill between two long steps is missed.** The flows 20, 232, 20 and 20, a day apart, peak at 104.995, dry. The same flood, interpolated to hours, peaks at 105.021, spill. In 400 random floods at each step, peaks without a warning were too low by up to 22 mm at 3 hours, 95 mm at 6 hours and 385 mm at 12 hours, against steps of 10 minutes.
+6. **`cycles/*` takes in a backup of a folder.** With the example's two folders and a copy of the second named `12z~`, the odds were 66.7% in place of 71.4%. A member with such a name is passed over.
+7. **One run that reads the terminal loses the whole report.** No page mentions this. The wrapper was `out/levelpool "$@" || { read answer < /dev/tty; exit 1; }`, and I added one bad member to the example. From a terminal, five members completed, and then the command said `can't run ./ask: it needs a terminal` and exited with 2. With no terminal, it excluded that member and reported 80.0%. Should it always?
+8. **Many more `--jobs` than cores can time out every healthy run.** On 4 cores, with `--timeout 3s`, 64 members that each take 0.9 s all completed by default, and were all excluded with `--jobs 64`.
+
+### What I tried
+
+- **Terminals:** a log that's held by Ctrl-S, a background job under `stty tostop`, and runs that read their input or the terminal.
+- **How it's started:** with signals ignored or blocked, an empty environment, a closed input, a child of its own already running, streams that append or go through `>(…)`, tables given as `/dev/stdin` or `/dev/fd/3`, and mistyped or repeated options.
+- **Members:** a pipe, a subfolder, broken and looping links, `/dev/zero`, CR and CRLF endings, UTF-16, gzip, a hydrograph that's in its file twice, the command's own report and log, and 36 odd names. Each had the right outcome.
+- **Runs:** among 300 that print without end, a 5 s timeout still killed on time. One run's detached helper outlived the ends of the others. 2,000 timeouts under `ulimit -n 256` left no process behind. 15 forecasts with `--jobs 200` matched the one with `--jobs 1`.
+- **Size:** 10,000 folders, each given twice, took 8 s. Endless output took 3 MB, whether for 2 s or 20 s. 1,000 members with 1,441 flows, 1,001 levels and 361 hours took 8 s. With a level for every millimetre of 10 m and no hours, they took 60 s, against 4 s for every centimetre.
