@@ -1,7 +1,7 @@
 # Notes
 
 ## Open questions
-- **A folder that's given twice,** as in `east east/`, or by `cycles/*` when one of them is a link to another. The ticket doesn't say what happens. Running it twice would break rule 5 and give its members double weight, so it counts once, where it's first given, and the log warns of each repeat. Should it be refused instead? A repeat may be a slip for a folder that was left out.
+None.
 
 ## Rules that must always hold
 1. The spill odds are the spilling members divided by the completed members, and the report says how many members were excluded.

@@ -61,7 +61,7 @@ There's one report, with one summary and one outlook. Members weigh the same, so
 
 With several folders, a member's name is its folder as it was written, less any slashes at its end, then a slash and its own name. The rows, the log and the Earliest lines all use it.
 
-If any folder can't be listed or has no members, nothing is run, the exit code is 2, and a message names the first such folder. A folder that's given again, under any spelling or through a link, only counts where it's first given, and the log warns of the repeat.
+If any folder can't be listed or has no members, nothing is run, the exit code is 2, and a message names the first such folder. A folder that's given again, under any spelling or through a link, isn't refused. It only counts where it's first given, and the log warns of the repeat.
 
 ## An outlook: how high, and how soon
 
