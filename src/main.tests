@@ -344,6 +344,16 @@ test "a table that can't be read at the start runs nothing" {
   })
 }
 
+test "a table that's a device runs nothing" {
+  table_option = each("--storage s", "--outflow o")
+  with_tool(() => {
+    add_member("a", prints(low))
+    result = run_command(arguments.replace(table_option, "{table_option.cut(' ').0} /dev/null"))
+    expect result.exit_code == 2 and result.stdout == "" and Exec.calls.is_empty()
+    expect result.stderr.starts_with(`spillodds: "/dev/null": `)
+  })
+}
+
 test "an outlook follows the whole report, and its range has the excluded members too" {
   with_tool(() => {
     add_member("a", Script {

@@ -46,3 +46,20 @@ for _ in during before; do
     --start-level 102 --crest 105 third
   expect_text err '"table"'
 done
+
+# A device is refused in the same way, and so is a link to one. /dev/zero comes last, since a
+# command that read the others would read it until memory ran out.
+mv err refusal
+echo 'touch ran' > change
+ln -s /dev/null link
+for device in /dev/null link /dev/zero; do
+  expect_exit 2 "$PROGRAM" --router ./router --storage "$device" --outflow outflow.txt \
+    --start-level 102 --crest 105 third
+  sed "s|\"table\"|\"$device\"|" refusal | diff - err
+  test ! -s out
+  test ! -e ran
+done
+
+# So is a table that becomes a device during a forecast.
+forecast 2 'ln -sf /dev/null table'
+expect_text err "a table can no longer be read: $(cut -d ' ' -f 2- refusal)"
