@@ -2,6 +2,7 @@
 // and any outlook.
 import cli
 import cores
+import exec
 import io
 import logging
 import ./backlog { Backlog }
@@ -52,6 +53,16 @@ spec fn are_tables_unchanged() -> Bool {
     reads[at].result is some(first) and reads[at + 2].result is some(again) and again == first
   }
 }
+
+// Only a plain file is sure to come to an end, so nothing that's seen to be anything else is read.
+spec fn may_read(path: Path) -> Bool {
+  last io.stat(seen) returned stat
+    and identical(seen, path)
+    and if stat is some(found) { found.kind is :file }
+}
+
+claim before io.read(path, _) { may_read(path) }
+claim never uses files except [io.stat, io.list_names, io.read, exec.start]
 
 fn run(options: Options) -> u8 {
   // The runs are of all the members that are listed, with the options that were given.
