@@ -39,7 +39,7 @@ None.
 - Anything but blank space on a run's standard error is a warning, even if it came from a script that wraps the router.
 - If nobody is reading the log, as under a pager, the runs carry on. The waiting lines are written when a later member ends, and all of them come before the report.
 - If the router can't be started, even for one member, as when `--jobs` needs more open files than the system allows, there's no report. Stopping the command kills its runs, and gives no report either.
-- A table that's a pipe is refused, since it can't be read twice. If both tables have changed by the end, both are named.
+- If both tables have changed by the end, both are named.
 - The router rounds each level to the nearest millimetre for printing, and carries on from the unrounded one.
 - The router refuses a negative flow, a hydrograph with more or fewer flows than it declares, a starting level outside the storage table, a byte-order mark, and a line of over 255 bytes before its comment.
 - An outflow table that begins above the storage table has to begin with no flow. The level never falls below the storage table's first row.

@@ -31,7 +31,7 @@ A completed member whose log line has a message from the router reads `dry, with
 
 Swapped tables can go unnoticed, so check which is `--storage` and which is `--outflow`. They often draw a warning, but not if the reservoir starts empty: with the example's tables swapped and `--start-level 90`, the report is a plain 0.0%.
 
-Both tables are read before the first run, and again after the last. If one can't be read at the start, nothing is run. If its bytes differ at the end, or it can no longer be read, the log is written but there's no report. Either way, a message names the table. A change that's undone before the end goes unnoticed.
+Both tables are read before the first run, and again after the last. Each has to be a plain file or a link to one, and not a pipe or a device. If one isn't, or can't be read at the start, nothing is run. If its bytes differ at the end, or it can no longer be read, the log is written but there's no report. Either way, a message names the table. A change that's undone before the end goes unnoticed.
 
 The exit code is 0 if every member completed, 1 if any was excluded, and 2 if there's no report.
 
@@ -132,6 +132,7 @@ For any number of members, whose runs overlap and end in any order:
 - A row says "with a warning" if its member completed, and anything but blank space was read from its run's standard error. No other completed member's row does.
 - An excluded member's row ends with "already above the crest" exactly when it printed a level above the crest.
 - The summary has the right counts of spilling, completed and excluded members, of those with a warning, and of those that were already above the crest. Its odds are spilling over completed to the nearest 0.1%, and never round to 0% if a member spilled, or to 100% if one was dry.
+- A table is never read once it's been seen to be anything but a plain file, and it's looked at just before each read.
 - Nothing is run until both tables have been read. A report is only printed if both were read again after the last run, and gave the same bytes. If they did, it's never refused for a changed table.
 - If the command gets as far as a report, it prints just the report of those runs, against the crest that was given, and then any outlook. It then exits with 0 exactly when every member completed, and otherwise with 1. If the report can't be written, it exits with 2.
 

@@ -354,6 +354,15 @@ test "a table that's a device runs nothing" {
   })
 }
 
+test "a table that's a folder runs nothing, and isn't called a device" {
+  with_tool(() => {
+    add_member("a", prints(low))
+    expect run_command(arguments.replace("--storage s", "--storage in"))
+      == CommandResult { exit_code: 2, stderr: "spillodds: \"in\": it's a folder\n" }
+    expect Exec.calls.is_empty()
+  })
+}
+
 test "an outlook follows the whole report, and its range has the excluded members too" {
   with_tool(() => {
     add_member("a", Script {

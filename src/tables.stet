@@ -5,8 +5,11 @@ import io
 pub type Table { path: Path, bytes: List<u8> }
 
 pub fn Table.read(path: Path) -> Table {
-  // Reading a pipe could wait forever, and would leave nothing in it for the router.
-  if io.stat(path)?.kind is :pipe { fail io.error(path, :not_file) }
+  // Reading a pipe or a device might never end, and the router wouldn't get the same bytes.
+  if io.stat(path) is some(stat) and stat.kind is not :file {
+    fail io.error(path, if stat.kind is :folder { :is_folder } else { :not_file })
+  }
+
   Table { path, bytes: io.read(path) }
 }
 
