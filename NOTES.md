@@ -20,6 +20,7 @@ None.
 14. If any folder can't be listed or has no members, nothing is run. A missing delivery never passes for a smaller ensemble.
 15. The summary and the outlook's table are the same however the members are divided among folders, and in whatever order the folders are given.
 16. With one folder, the report and the log name a member without its folder.
+17. A member's log line ends with the end of its run's errors.
 
 ## Other rules
 - A run that passes the crest and is then cut short is excluded, and doesn't count as a spill.
@@ -34,7 +35,7 @@ None.
 - A level on a line that was cut off doesn't count toward the peak. A member that printed no level has "-" for its peak.
 - An output line of over 80 bytes, or a level with a fraction of a millimetre, is garbled. A crest or a starting level with such a fraction is refused.
 - If no member completed, the odds are "unknown". Odds that would round to 0% or 100%, and aren't exactly that, are "under 0.1%" or "over 99.9%".
-- Members are started and reported folder by folder, in the order given, and within a folder in the byte order of their names. They're logged as they end. The log keeps the last 1,000 bytes of a run's errors, not counting blank space at their end.
+- Members are started and reported folder by folder, in the order given, and within a folder in the byte order of their names. They're logged as they end. The log keeps the last 1,000 bytes of a run's errors, not counting blank space at their end. Any of those that aren't UTF-8 are shown as `�`.
 - Names begin with their folder whenever more than one is given, even if the others are repeats of the first.
 - Anything but blank space on a run's standard error is a warning, even if it came from a script that wraps the router.
 - If nobody is reading the log, as under a pager, the runs carry on. The waiting lines are written when a later member ends, and all of them come before the report.

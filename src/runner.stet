@@ -3,6 +3,7 @@ import children { Children }
 import cli
 import exec { any_argument }
 import logging
+import system { LogField, LogRecord }
 import tasks
 import ./ensemble { Inflow }
 import ./message { Message }
@@ -193,14 +194,18 @@ fn ending_of(status: exec.ExitStatus) -> Ending {
 
 // A member that completed is still a warning if the router had something to say about it.
 fn log(member: Member) {
-  var fields: List<(LogLine, LogLine)> = [
-    ("member", "{member.name}"),
-    ("levels", "{member.output.level_count}"),
+  errors = member.message.text()
+  var fields: List<LogField> = [
+    LogField.text("member", member.name),
+    LogField.number("levels", member.output.level_count),
   ]
-  if not member.message.is_empty() { fields.push(("router", "{member.message.text()}")) }
-  if member.exclusion() is some(reason) {
-    logging.warn(report.explain(reason), fields)
-  } else {
-    logging.log(if member.has_warning() { :warn } else { :info }, "completed", fields)
+  if not member.message.is_empty() { fields.push(LogField.text("router", errors)) }
+  (level, outcome) = match member.exclusion() {
+    some(reason) => (logging.Level.warn, report.explain(reason))
+    none => (if member.has_warning() { :warn } else { :info }, "completed")
   }
+
+  // `logging.log` would cut the end off a text of over 1,000 bytes. The message has its own limit,
+  // and its text can be three times as long, if its bytes aren't UTF-8.
+  Log.record(LogRecord(outcome, level, fields, max_text_bytes: system.no_limit))
 }
