@@ -642,6 +642,20 @@ test "a folder that's given again only counts once, however it's spelled, and th
   })
 }
 
+test "a delivery that's still arriving gives no report, but the log is kept" {
+  with_tool(() => {
+    add_member("m1", prints(low, 2s))
+    command = start_command(arguments)
+    scenarios.wait(1s)
+    add_member("m2", prints(high))
+    expect command.wait_for_exit(10s) == 2 and command.stdout() == ""
+    expect command.stderr().lines() == [
+      `info: completed member="m1" levels=2`,
+      `spillodds: the folder "in" changed during the forecast`,
+    ]
+  })
+}
+
 test "giving no folder is refused" {
   with_tool(() => {
     result = run_command(reservoir)
