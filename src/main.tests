@@ -1004,3 +1004,63 @@ test "there's a report exactly when both tables end as they began" (
     expect command.stderr().count("member=") == 3
   })
 }
+
+// Something that's done in the folder "east" or "west" during a forecast.
+type Name = Int where 0 <= it <= 4
+type Contents = Int where 0 <= it <= 3
+type Deed = write(Contents) | remove
+data Delivered { is_west: Bool, name: Name, deed: Deed }
+type Deliveries = List<Delivered> where it.size <= 5
+
+// Each folder begins with the first two names. The last two aren't members.
+const names: List<Text> = ["a", "b", "c", ".part", "a~"]
+const contents: List<Text> = ["60 1\n5\n", "60 1\n6\n", "60 1\n5\n\n", ""]
+
+fn members_in(folder: Str) -> List<Text?> {
+  names[..3].map(name => scenarios.read_file("{folder}/{name}"))
+}
+
+test "there's a report exactly when each folder's members end as they began" (
+  deliveries: Deliveries,
+  storage: Edit,
+  when: u8,
+  jobs: u8,
+) {
+  with_tool(() => {
+    for folder in ["east", "west"] {
+      add_member("a", prints(high, 1s), folder)
+      add_member("b", prints(low, 3s), folder)
+      for at in 0..2 { write_file("{folder}/{names[at]}", contents[at]) }
+    }
+
+    command_line = "{reservoir} --jobs {jobs % 4 + 1} west east"
+    undisturbed = run_command(command_line)
+    began_with = members_in("west")
+    command = start_command(command_line)
+    scenarios.wait(100ms + 10ms * Int(when))
+    for delivered in deliveries {
+      path = "{if delivered.is_west { "west" } else { "east" }}/{names[delivered.name]}"
+      match delivered.deed {
+        :write(at) => write_file(path, contents[at])
+        :remove => if scenarios.read_file(path) is not none { scenarios.remove_file(path) }
+      }
+    }
+
+    edit_table("s", storage)
+    code = command.wait_for_exit(10s)
+
+    is_storage_same = storage is :rewritten | :undone
+    first_changed = ["west", "east"].first_where(folder => members_in(folder) != began_with)
+    if is_storage_same and first_changed is none {
+      expect code == 0 and command.stdout() == undisturbed.stdout
+    } else {
+      expect code == 2 and command.stdout() == ""
+    }
+
+    expect command.stderr().count("member=") == 4
+    expect command.stderr().contains(`"s"`) == not is_storage_same
+    for folder in ["west", "east"] {
+      expect command.stderr().contains("\"{folder}\"") == (first_changed == folder)
+    }
+  })
+}
