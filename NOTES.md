@@ -12,11 +12,11 @@ None.
 6. A run that overstays its timeout is killed, and doesn't hold up the others.
 7. A completed member that the router warned about is always marked and counted, and no other is.
 8. The summary's counts agree with the rows.
-9. No report is printed if a table differs at the end from what it was at the start.
+9. No report is printed if a table, or a folder's members, differ at the end from what they were at the start.
 10. Cutting any run short, or killing it, never raises the low end of an outlook's range or lowers its high end. That leaves out a run whose output is then whole and that exits with 0. It has completed, whatever it might have gone on to print.
 11. The crest's `end` row has the summary's spill odds, and the odds never fall with a later hour or rise with a higher level.
 12. Asking for an outlook changes nothing in the rest of the report, the log or the exit code.
-13. Memory doesn't grow with the length of a run's output.
+13. Memory doesn't grow with the length of a run's output, or with the hydrographs' size.
 14. If any folder can't be listed or has no members, nothing is run. A missing delivery never passes for a smaller ensemble.
 15. The summary and the outlook's table are the same however the members are divided among folders, and in whatever order the folders are given.
 16. With one folder, the report and the log name a member without its folder.
@@ -40,7 +40,10 @@ None.
 - Anything but blank space on a run's standard error is a warning, even if it came from a script that wraps the router.
 - If nobody is reading the log, as under a pager, the runs carry on. The waiting lines are written when a later member ends, and all of them come before the report.
 - If the router can't be started, even for one member, as when `--jobs` needs more open files than the system allows, there's no report. Stopping the command kills its runs, and gives no report either.
-- If both tables have changed by the end, both are named.
+- If both tables have changed by the end, both are named, and they come before any folder.
+- A member that's a link has the bytes of what it leads to, wherever that is. A pipe or a subfolder that appears or vanishes changes its folder, as any member does.
+- A repeated folder isn't looked at again, even if it's a link that leads somewhere else by the end.
+- If a member can't be read just then, as when it's cut during the read, there's no report, and a message names it. At the start, nothing is run.
 - The router rounds each level to the nearest millimetre for printing, and carries on from the unrounded one.
 - The router refuses a negative flow, a hydrograph with more or fewer flows than it declares, a starting level outside the storage table, a byte-order mark, and a line of over 255 bytes before its comment.
 - An outflow table that begins above the storage table has to begin with no flow. The level never falls below the storage table's first row.

@@ -33,6 +33,8 @@ Swapped tables can go unnoticed, so check which is `--storage` and which is `--o
 
 Both tables are read before the first run, and again after the last. Each has to be a plain file or a link to one, and not a pipe or a device. If one isn't, or can't be read at the start, nothing is run. If its bytes differ at the end, or it can no longer be read, the log is written but there's no report. Either way, a message names the table. A change that's undone before the end goes unnoticed.
 
+The members are read at the same two times. After the last run, each folder, as it was written, has to have the same members as before the first, with the same bytes. Otherwise the log is written but there's no report, and a message names the first folder that differs or can't be listed, as well as any changed table. Hidden files, backups and repeated folders don't matter, and nor does writing the same bytes again. A member that's a readable plain file at neither time, such as a pipe or a subfolder, counts as unchanged. **A delivery that has stalled goes unnoticed,** and passes for a smaller ensemble, so check the number of members. A change that's undone before the end goes unnoticed here too.
+
 The exit code is 0 if every member completed, 1 if any was excluded, and 2 if there's no report.
 
 ## Several folders

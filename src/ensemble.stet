@@ -5,8 +5,9 @@ import io
 // A member that's yet to be run: its name in the report and the log, and where its hydrograph is.
 pub data Inflow { name: Text, folder: Path, file_name: Text }
 
-// `repeats` has each folder that had already been given, under any name, as it was written.
-pub data Ensemble { inflows: List<Inflow>, repeats: List<Text> }
+// The members come from `folders`. `repeats` has each folder that had already been given, under any
+// name, as it was written.
+pub data Ensemble { inflows: List<Inflow>, folders: List<Folder>, repeats: List<Text> }
 
 pub data NoMembers { folder: cli.File }
 
@@ -16,9 +17,13 @@ spec fn is_member(name: [u8]) -> Bool { name.first() != '.' and name.last() != '
 // It's the same however a folder is spelled, and through any links.
 data Identity { device: Int, inode: Int }
 
-data Folder { given: cli.File, identity: Identity, file_names: List<Text> }
+pub type Folder {
+  pub readonly given: cli.File,
+  identity: Identity,
+  pub readonly file_names: List<Text>,
+}
 
-fn Folder.read(given: cli.File) -> Folder {
+pub fn Folder.read(given: cli.File) -> Folder {
   claim if succeeds {
     identical(result.given, given)
       and result.file_names.size > 0
@@ -122,7 +127,10 @@ fn pool(folders: [Folder]) -> Ensemble {
     }
   }
 
-  var inflows = List<Inflow>(), repeats = List<Text>(), seen = Set<Identity>()
+  var inflows = List<Inflow>()
+  var counted = List<Folder>()
+  var repeats = List<Text>()
+  var seen = Set<Identity>()
   for at, folder in folders {
     invariant every identity: Identity {
       seen.has(identity) == folders[..at].any(done => done.identity == identity)
@@ -134,10 +142,11 @@ fn pool(folders: [Folder]) -> Ensemble {
     }
 
     seen.add(folder.identity)
+    counted.push(folder)
     inflows.append(folder.inflows(is_alone: folders.size == 1))
   }
 
-  Ensemble { inflows, repeats }
+  Ensemble { inflows, folders: counted, repeats }
 }
 
 // Folders may have the same names in them, so with several, each name begins with its folder.

@@ -6,6 +6,7 @@ import exec
 import io
 import logging
 import ./backlog { Backlog }
+import ./delivery { Delivery }
 import ./ensemble
 import ./odds { is_completed }
 import ./outlook
@@ -44,7 +45,7 @@ Options is cli.Cli {
 const some_excluded: u8 = 1
 const no_report: u8 = 2
 
-data TablesChanged { changes: List<LogLine> }
+data InputsChanged { changes: List<LogLine> }
 
 // Both tables were read and then read again, and each had the same bytes as before.
 spec fn are_tables_unchanged() -> Bool {
@@ -62,7 +63,16 @@ spec fn may_read(path: Path) -> Bool {
 }
 
 claim before io.read(path, _) { may_read(path) }
-claim never uses files except [io.stat, io.list_names, io.read, exec.start]
+claim before io.open(path) { may_read(path) }
+
+claim never uses files except [
+  io.stat,
+  io.list_names,
+  io.read,
+  io.open,
+  io.File.read_with,
+  exec.start,
+]
 
 fn run(options: Options) -> u8 {
   // The runs are of all the members that are listed, with the options that were given.
@@ -93,7 +103,9 @@ fn run(options: Options) -> u8 {
   }
 
   claim before io.write_stdout(_) { are_tables_unchanged() }
-  claim if fails TablesChanged(_) { not are_tables_unchanged() }
+  claim if fails InputsChanged(_) {
+    not are_tables_unchanged() or delivery.first_change returned some(_)
+  }
 
   // What's printed is the report of those runs, against the crest that was given, and then their
   // outlook.
@@ -133,6 +145,7 @@ fn run(options: Options) -> u8 {
 
   storage = Table.read(plan.storage)
   outflow = Table.read(plan.outflow)
+  deliveries = found.folders.map(folder => Delivery.read(folder))
   var log = Backlog.new()
   members = with Log = edit log {
     for folder in found.repeats {
@@ -145,10 +158,12 @@ fn run(options: Options) -> u8 {
     fail e
   }
 
-  // The log's reader may take any time to finish, so look at the tables first.
-  changes = [storage.change(), outflow.change()].filter_map(change => change)
+  // The log's reader may take any time to finish, so look at the tables and folders first.
+  changes = [storage.change(), outflow.change(), delivery.first_change(deliveries)].filter_map(
+    change => change
+  )
   log.finish()
-  if not changes.is_empty() { fail TablesChanged { changes } }
+  if not changes.is_empty() { fail InputsChanged { changes } }
 
   io.write_stdout(report.text(members, options.crest) + outlook.text(members, plan.query.value))
   if members.all(member => member.exclusion() is none) { 0 } else { some_excluded }
@@ -172,7 +187,7 @@ fn main() -> u8 {
         io.report(no_report, "spillodds: there are no members in {cause.folder}")
       runner.CannotRun(cause) =>
         io.report(no_report, "spillodds: can't run {options.router.text()}: {cause.reason}")
-      TablesChanged(cause) => {
+      InputsChanged(cause) => {
         for change in cause.changes { Log.line("spillodds: {change}") }
         no_report
       }
