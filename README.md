@@ -134,8 +134,10 @@ For any number of members, whose runs overlap and end in any order:
 - A row says "with a warning" if its member completed, and anything but blank space was read from its run's standard error. No other completed member's row does.
 - An excluded member's row ends with "already above the crest" exactly when it printed a level above the crest.
 - The summary has the right counts of spilling, completed and excluded members, of those with a warning, and of those that were already above the crest. Its odds are spilling over completed to the nearest 0.1%, and never round to 0% if a member spilled, or to 100% if one was dry.
-- A table is never read once it's been seen to be anything but a plain file, and it's looked at just before each read.
-- Nothing is run until both tables have been read. A report is only printed if both were read again after the last run, and gave the same bytes. If they did, it's never refused for a changed table.
+- A table or a member is looked at just before each read, and isn't read if it's seen to be anything but a plain file.
+- Nothing is run until both tables have been read. A report is only printed if both were read again after the last run, and gave the same bytes.
+- Each folder that isn't a repeat has its members' digests taken before the first run. A report is only printed if each was listed again after the last run, as it was written, and had the same members with the same digests. That a digest is the SHA-256 of all of the member's file, and that it's only left out for a member that isn't a readable plain file, are only tested.
+- A report is only refused for a change if one of those tables or folders differed, or couldn't be read again.
 - If the command gets as far as a report, it prints just the report of those runs, against the crest that was given, and then any outlook. It then exits with 0 exactly when every member completed, and otherwise with 1. If the report can't be written, it exits with 2.
 
 For an outlook, whatever the runs print, with times of any size and in any order:
@@ -147,19 +149,19 @@ For an outlook, whatever the runs print, with times of any size and in any order
 - Killing runs or cutting them short never narrows a range: no more members count toward its low end, and no fewer toward its high end. That leaves out a run whose output is then whole and that exits with 0. It has completed, whatever it might have gone on to print.
 - An hour's range only ends at 0.0% if every run exited with 0, printed a level at or after that hour, and printed no higher level by then.
 
-The proofs stop at Stet's libraries. They rely on those to list and identify the folders, to read the tables, to pass on all of a run's output and its ending without mixing runs up, and to kill a run when asked. They cover the cells of the report's and the outlook's tables, and not their headings, how they're lined up, or how a control character in a name is shown. They don't show that the command ends, or that it never panics. That it accepts good folders and tables is only tested.
+The proofs stop at Stet's libraries. They rely on those to list and identify the folders, to read the files, to pass on all of a run's output and its ending without mixing runs up, and to kill a run when asked. They cover the cells of the report's and the outlook's tables, and not their headings, how they're lined up, or how a control character in a name is shown. They don't show that the command ends, or that it never panics. That it accepts good folders and tables is only tested.
 
 ## What's only tested
 
 - The C router. Its levels and its warning of a long step are compared with a separately written model's, on the example and on 200 generated reservoirs, and with answers worked out by hand. Each of its warnings is tested on both sides of its limit, and so are its main refusals. The example's reports and outlook are compared with those above.
 - How the router is started: that it's given the member's hydrograph, the tables and the starting level, and that its output and errors are captured.
 - That overdue runs are killed on time, along with what they started, and that the timeouts stand still while the command is suspended.
-- The message that names a changed or unreadable table, and that the log is still written.
+- The messages that name a changed or unreadable table or folder, and that the log is still written.
 - The message that names a folder that can't be listed or has no members, and that giving no folder is refused.
 - That no more than `--jobs` run at once over all the folders, and that no folder waits for the one before it.
 - Reading the options, including the items of `--levels` and `--hours`, their defaults, and the order of the names within a folder.
 - That asking for an outlook leaves the runs and the log as they were, and that long lists don't slow the reading enough to time a run out.
-- That a run keeps at most one time for each level and hour that was asked about, however much it prints. The program's real use of memory was only measured by hand.
+- That a run keeps at most one time for each level and hour that was asked about, however much it prints. The program's real use of memory, with long output or large hydrographs, was only measured by hand.
 - The reason that a row gives for an exclusion, that such a row is never marked with a warning, and all of the log.
 
 It's checked at run time that every run has ended before the report is written. If one hadn't, the command would panic and give no report.

@@ -114,9 +114,24 @@ spec fn are_inflows_of(inflows: [Inflow], folders: [Folder], is_alone: Bool) -> 
     }
 }
 
+spec fn without_repeats(folders: [Folder]) -> [Folder] {
+  last = folders.last() else return []
+  earlier = folders[..folders.size - 1]
+  is_repeat = earlier.any(folder => folder.identity == last.identity)
+  if is_repeat { without_repeats(earlier) } else { without_repeats(earlier) + [last] }
+}
+
 // A folder only counts where it's first given, or its members would weigh double.
 fn pool(folders: [Folder]) -> Ensemble {
   claim are_inflows_of(result.inflows, folders, folders.size == 1)
+
+  // The folders that it returns are those that aren't repeats, and they hold all of the members.
+  claim identical(result.folders, without_repeats(folders))
+  claim every inflow in result.inflows {
+    any folder in result.folders {
+      identical(inflow.folder, folder.given.path()) and folder.file_names.has(inflow.file_name)
+    }
+  }
 
   // The harm would be a smaller ensemble that nobody is told of.
   claim every folder in folders {

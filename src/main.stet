@@ -6,7 +6,7 @@ import exec
 import io
 import logging
 import ./backlog { Backlog }
-import ./delivery { Delivery }
+import ./delivery
 import ./ensemble
 import ./odds { is_completed }
 import ./outlook
@@ -76,7 +76,7 @@ claim never uses files except [
 
 fn run(options: Options) -> u8 {
   // The runs are of all the members that are listed, with the options that were given.
-  claim runner.run_all.calls.size <= 1
+  claim runner.run_all.calls.size <= 1 and ensemble.list.calls.size <= 1
   claim before runner.run_all(plan, inflows) {
     plan.timeout == options.timeout
       and plan.start_level == options.start_level
@@ -102,7 +102,23 @@ fn run(options: Options) -> u8 {
     }
   }
 
-  claim before io.write_stdout(_) { are_tables_unchanged() }
+  // So are the members of the folders that were listed.
+  claim delivery.read_all.calls.size <= 1 and delivery.first_change.calls.size <= 1
+  claim before delivery.read_all(folders) {
+    last ensemble.list returned listed and identical(folders, listed.folders)
+  }
+
+  claim before runner.run_all(_, _) { delivery.read_all returned _ }
+  claim before delivery.first_change(deliveries) {
+    runner.run_all returned _
+      and last delivery.read_all returned read
+      and identical(read, deliveries)
+  }
+
+  claim before io.write_stdout(_) {
+    are_tables_unchanged() and delivery.first_change returned none
+  }
+
   claim if fails InputsChanged(_) {
     not are_tables_unchanged() or delivery.first_change returned some(_)
   }
@@ -145,7 +161,7 @@ fn run(options: Options) -> u8 {
 
   storage = Table.read(plan.storage)
   outflow = Table.read(plan.outflow)
-  deliveries = found.folders.map(folder => Delivery.read(folder))
+  deliveries = delivery.read_all(found.folders)
   var log = Backlog.new()
   members = with Log = edit log {
     for folder in found.repeats {
