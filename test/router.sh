@@ -109,6 +109,39 @@ expect_exit 0 ./levelpool tank linear in 5
 expect_all out '0 5.000' '36000 0.000' 'END 2'
 expect_text err 'the step is too long'
 
+rising='levelpool: warning: the level is still rising at the end'
+
+# The level is still rising if the last that's printed is higher than the one before, however little
+# it has really moved. It needn't be the peak.
+printf '3600 2\n0\n0.0004\n' > in
+expect_exit 0 ./levelpool tank closed in 1.0004
+expect_all out '0 1.000' '3600 1.001' 'END 2'
+expect_all err "$rising"
+printf '3600 2\n0\n0.0016\n' > in
+expect_exit 0 ./levelpool tank closed in 0.9996
+expect_all out '0 1.000' '3600 1.000' 'END 2'
+test ! -s err
+printf '3600 3\n0\n0\n9\n' > in
+expect_exit 0 ./levelpool tank linear in 9
+expect_all out '0 9.000' '3600 3.000' '7200 4.000' 'END 3'
+expect_all err "$rising"
+
+# A single flow has no last step.
+printf '3600 1\n9\n' > in
+expect_exit 0 ./levelpool tank closed in 1
+test ! -s err
+
+# A nearly empty dam's level bounces, so a last step that's too long doesn't count. An earlier one
+# makes no difference.
+printf '3600 5\n20\n18\n18\n0\n9\n' > in
+expect_exit 0 ./levelpool tank steep in 5
+expect_all out '0 5.000' '3600 4.000' '7200 2.000' '10800 0.091' '14400 0.335' 'END 5'
+test ! -s err
+printf '3600 6\n20\n18\n18\n0\n24\n18\n' > in
+expect_exit 0 ./levelpool tank steep in 5
+expect_all out '0 5.000' '3600 4.000' '7200 2.000' '10800 0.091' '14400 1.182' '18000 2.182' 'END 6'
+expect_all err "$rising"
+
 # Levels may be below the datum, and are rounded to the nearest millimetre.
 printf -- '-5 0\n5 36000\n' > low
 printf '3600 2\n0\n0.002\n' > in

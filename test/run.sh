@@ -60,6 +60,17 @@ expect_exit 0 "$PROGRAM" --router ./levelpool --storage outflow.txt --outflow st
   --start-level 90 --crest 105 members
 test "$(grep -c '  dry$' out)" = 5
 
+# With just their first six flows, the floods are still rising, so none is plain dry.
+mkdir early
+for member in $(ls members); do
+  { echo 10800 6; sed -n 3,8p "members/$member"; } > "early/$member"
+done
+expect_exit 0 forecast early
+expect_text out 'm5.txt   104.315  dry, with a warning'
+expect_text out 'Spill odds: 0.0% (0 of 5 completed members)'
+expect_text out 'Warnings: 5 of 5 completed members (see the log)'
+test "$(grep -c 'router="levelpool: warning: the level is still rising at the end"$' err)" = 5
+
 # The wettest hydrograph is cut off before its flood, so it mustn't pass for a dry one.
 head -n 5 members/m5.txt > members/m6.txt
 expect_exit 1 forecast members
