@@ -2,7 +2,9 @@
 #
 # A plain version of the router, which prints "SECONDS LEVEL" without rounding. It shares no method
 # with the C: it scans a table from the bottom, and solves each step exactly, with no bisection.
-# On standard error it says whether a step was too long: "at the peak", "elsewhere" or "never".
+# On standard error it has a line for each thing that may be warned of:
+#   long step: at the peak, elsewhere or never
+#   last step: rising, bouncing (it rises, but is too long), not rising or none
 { sub(/#.*/, "") }
 FNR == 1 { file++ }
 NF == 0 { next }
@@ -61,5 +63,10 @@ END {
     if (rounded[i - 1] == peak || rounded[i] == peak) at_peak++
     else elsewhere++
   }
-  print (at_peak ? "at the peak" : elsewhere ? "elsewhere" : "never") > "/dev/stderr"
+  print "long step:", (at_peak ? "at the peak" : elsewhere ? "elsewhere" : "never") > "/dev/stderr"
+
+  if (flows == 1) last = "none"
+  else if (rounded[flows] <= rounded[flows - 1]) last = "not rising"
+  else last = is_too_long(at[flows - 1], at[flows]) ? "bouncing" : "rising"
+  print "last step:", last > "/dev/stderr"
 }

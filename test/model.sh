@@ -1,14 +1,23 @@
 #!/bin/sh
-# Compares the router's levels and its warning of a long step with model.awk's, on tables of many rows.
+# Compares the router's levels and warnings with model.awk's, on tables of many rows.
 set -eu
 . "$(dirname "$0")/helpers.sh"
 build_router
 
+# warns_when CASE WARNING FINDING: the router gave the warning once if the model had that finding,
+# and otherwise not at all.
+warns_when() {
+  if [ "$(grep -c "$2" err)" != "$(grep -cx "$3" findings)" ]; then
+    echo "$1: the model found $(cat findings), but the router said: $(cat err)"
+    exit 1
+  fi
+}
+
 # agrees CASE STORAGE OUTFLOW INFLOW START_LEVEL: each level is the model's, to the nearest mm,
-# and the router warns of a long step exactly when the model has one at the peak.
+# and so are the warnings.
 agrees() {
   expect_exit 0 ./levelpool "$2" "$3" "$4" "$5"
-  awk -f "$project/test/model.awk" -v start="$5" "$2" "$3" "$4" > expected 2> long_step
+  awk -f "$project/test/model.awk" -v start="$5" "$2" "$3" "$4" > expected 2> findings
   echo "END $(awk 'END { print NR }' expected)" >> expected
   paste out expected | awk -v name="$1" '
     NF != 4 || $1 != $3 || ($2 - $4) ^ 2 > 0.0005001 ^ 2 {
@@ -16,15 +25,29 @@ agrees() {
       exit 1
     }'
 
-  cat long_step >> long_steps
-  if [ "$(grep -c 'the step is too long' err)" != "$(grep -c 'at the peak' long_step)" ]; then
-    echo "$1: a step is too long $(cat long_step), but the router said: $(cat err)"
-    exit 1
-  fi
+  cat findings >> all_findings
+  warns_when "$1" 'the step is too long' 'long step: at the peak'
+  warns_when "$1" 'the level is still rising at the end' 'last step: rising'
 }
 
 for member in "$project"/example/members/*; do
   agrees "$member" "$project/example/storage.txt" "$project/example/outflow.txt" "$member" 102
+done
+
+# The harm would be a false all-clear. Wherever one of the example's floods is cut, once the level
+# has begun to rise, the run either has the whole flood's peak or is warned of.
+peak() { awk '$1 != "END" && (NR == 1 || $2 > top) { top = $2 } END { print top }' out; }
+for member in "$project"/example/members/*; do
+  for flows in $(seq 21 -1 1); do
+    { echo 10800 "$flows"; sed -n "3,$((flows + 2))p" "$member"; } > inflow
+    agrees "$member, cut at $flows" "$project/example/storage.txt" "$project/example/outflow.txt" \
+      inflow 102
+    if [ "$flows" = 21 ]; then whole=$(peak); fi
+    case $(peak) in
+      "$whole" | 102.000) ;;
+      *) expect_text err warning ;;
+    esac
+  done
 done
 
 # Writes the files storage, outflow and inflow from a seed, and prints a starting level. The tables
@@ -65,4 +88,5 @@ for seed in $(seq 200); do
 done
 
 # Each kind was drawn.
-for kind in 'at the peak' elsewhere never; do expect_text long_steps "$kind"; done
+for kind in 'at the peak' elsewhere never; do expect_text all_findings "long step: $kind"; done
+for kind in rising bouncing 'not rising' none; do expect_text all_findings "last step: $kind"; done
