@@ -21,6 +21,7 @@ None.
 15. The summary and the outlook's table are the same however the members are divided among folders, and in whatever order the folders are given.
 16. With one folder, the report and the log name a member without its folder.
 17. A member's log line ends with the end of its run's errors.
+18. The router's warnings never change its levels, the odds or the exit code.
 
 ## Other rules
 - A run that passes the crest and is then cut short is excluded, and doesn't count as a spill.
@@ -47,7 +48,7 @@ None.
 - The router rounds each level to the nearest millimetre for printing, and carries on from the unrounded one.
 - The router refuses a negative flow, a hydrograph with more or fewer flows than it declares, a starting level outside the storage table, a byte-order mark, and a line of over 255 bytes before its comment.
 - An outflow table that begins above the storage table has to begin with no flow. The level never falls below the storage table's first row.
-- A step is too long if it's over twice the reservoir's response time and moves the level by a millimetre or more. Any level that prints as the largest counts as the peak for that warning, and the member still completes.
+- A step is too long if it's over twice the reservoir's response time and moves the level by a millimetre or more. Any level that prints as the largest counts as the peak for that warning, and the member still completes. A last step that's too long, and isn't at the peak, draws no warning of either kind, even if it rises.
 - Swapped tables on a reservoir that starts empty get no warning, since the level never moves by a millimetre.
 - An item of `--hours` is digits alone, so `012` is 12, and `+12`, `12.0` and `1e1` are refused. Neither list may have blank space in it.
 - The outlook counts the same lines as the peak does, even those after a garbled line or an END line. Their times decide, whatever their order, and are exact however many digits they have.

@@ -209,6 +209,7 @@ static void route(struct reservoir *r, const char *hydrograph, double level)
     struct input in = open_input(hydrograph);
     double header[2], count, done, inflow, peak = level;
     double long_step_top = -HUGE_VAL; /* the highest level that a long step began or ended at */
+    int is_rising = 0;
 
     if (!read_numbers(&in, header, 2) || !is_count(header[0]) || !is_count(header[1]))
         reject(&in, "expected the step in whole seconds, and the number of flows");
@@ -223,6 +224,9 @@ static void route(struct reservoir *r, const char *hydrograph, double level)
         double next_level = level_for(r, inflow + next_inflow + carried);
         double top = level > next_level ? level : next_level;
         if (top > long_step_top && may_overshoot(r, level, next_level)) long_step_top = top;
+        /* With long steps, a nearly empty dam's level bounces, and that isn't a flood. */
+        if (done == count - 1 && in_millimetres(next_level) > in_millimetres(level))
+            is_rising = !may_overshoot(r, level, next_level);
         inflow = next_inflow;
         level = next_level;
         if (level > peak) peak = level;
@@ -236,6 +240,7 @@ static void route(struct reservoir *r, const char *hydrograph, double level)
     /* A long step away from the peak, as when a dam drains nearly empty, isn't worth a warning. */
     if (in_millimetres(long_step_top) == in_millimetres(peak))
         fputs("levelpool: warning: the step is too long, so levels may overshoot\n", stderr);
+    if (is_rising) fputs("levelpool: warning: the level is still rising at the end\n", stderr);
     printf("END %.0f\n", count);
 }
 

@@ -9,7 +9,7 @@ build_router
 printf '0 0\n1000 1000000\n' > tank
 printf '0 0\n1000 0\n' > closed
 
-# Member N peaks at N millimetres, and the long one at 499.999 m.
+# Member N peaks at N millimetres, and the long one at 499.999 m. Each is still rising at its end.
 mkdir members
 for n in $(seq 999); do printf '1 2\n%d\n%d\n' "$n" "$n" > "members/$n"; done
 { echo 1 500000; yes 1 | head -n 500000; } > members/long
@@ -19,7 +19,7 @@ expect_exit 0 "$PROGRAM" --router ./levelpool --storage tank --outflow closed \
 expect_text out 'long     499.999  spill'
 expect_text out 'Spill odds: 25.0% (250 of 1000 completed members)'
 test "$(awk '$1 ~ /^[0-9]+$/ && $2 == sprintf("%.3f", $1 / 1000)' out | wc -l)" = 999
-test "$(grep -c 'info: completed' err)" = 1000
+test "$(grep -c '^warn: completed .* router="[^\]* still rising at the end"$' err)" = 1000
 
 # An outlook for every hour that's allowed. One argument can't hold them all.
 mv out report

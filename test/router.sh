@@ -4,6 +4,10 @@ set -eu
 . "$(dirname "$0")/helpers.sh"
 build_router
 
+above='levelpool: warning: the level rose above a table, which was extended'
+too_long='levelpool: warning: the step is too long, so levels may overshoot'
+rising='levelpool: warning: the level is still rising at the end'
+
 # A tank of 3,600 m2 rises a metre for each m3/s that stays in it for an hour.
 printf '# level storage\n0 0\n\n10 36000\r\n' > tank
 printf '0 0\n10 0\n' > closed
@@ -12,7 +16,7 @@ printf '0 0\n10 0\n' > closed
 printf '3600 4\n0\n2  # the peak\n1\n0\n' > in
 expect_exit 0 ./levelpool tank closed in 1
 expect_all out '0 1.000' '3600 2.000' '7200 3.500' '10800 4.000' 'END 4'
-test ! -s err
+expect_all err "$rising"
 
 # Worked by hand: the weir begins at 2 m, so 2h + (h - 2) = 0 + 6 + 2 gives h = 10/3.
 printf '2 0\n10 8\n' > weir
@@ -33,19 +37,16 @@ expect_exit 0 ./levelpool tank closed in 1
 expect_all out '0 1.000' '3600 31.000' 'END 2'
 expect_text err 'rose above a table'
 
-above='levelpool: warning: the level rose above a table, which was extended'
-too_long='levelpool: warning: the step is too long, so levels may overshoot'
-
 # One table that's too short is enough for that warning. A level at its top isn't above it.
 printf '0 0\n40 144000\n' > tall_tank
 printf '0 0\n40 0\n' > tall_closed
 printf '3600 2\n9.001\n9.001\n' > in
 expect_exit 0 ./levelpool tank tall_closed in 1
-expect_all err "$above"
+expect_all err "$above" "$rising"
 expect_exit 0 ./levelpool tall_tank closed in 1
-expect_all err "$above"
+expect_all err "$above" "$rising"
 expect_exit 0 ./levelpool tall_tank tall_closed in 1
-test ! -s err
+expect_all err "$rising"
 printf '3600 1\n0\n' > in
 expect_exit 0 ./levelpool tank closed in 10
 test ! -s err
@@ -101,15 +102,13 @@ expect_all err "$too_long"
 printf '3600 3\n6\n20\n20.0012\n' > in
 expect_exit 0 ./levelpool tank steep in 0
 expect_all out '0 0.000' '3600 3.000' '7200 3.001' 'END 3'
-test ! -s err
+expect_all err "$rising"
 
 # A step that's too long is warned of, and the reservoir can't be drawn below its bottom.
 printf '36000 2\n0\n0\n' > in
 expect_exit 0 ./levelpool tank linear in 5
 expect_all out '0 5.000' '36000 0.000' 'END 2'
 expect_text err 'the step is too long'
-
-rising='levelpool: warning: the level is still rising at the end'
 
 # The level is still rising if the last that's printed is higher than the one before, however little
 # it has really moved. It needn't be the peak.
