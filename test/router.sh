@@ -5,6 +5,7 @@ set -eu
 build_router
 
 above='levelpool: warning: the level rose above a table, which was extended'
+below='levelpool: warning: the level fell below the storage table, and was held at its first row'
 too_long='levelpool: warning: the step is too long, so levels may overshoot'
 rising='levelpool: warning: the level is still rising at the end'
 
@@ -140,6 +141,43 @@ printf '3600 6\n20\n18\n18\n0\n24\n18\n' > in
 expect_exit 0 ./levelpool tank steep in 5
 expect_all out '0 5.000' '3600 4.000' '7200 2.000' '10800 0.091' '14400 1.182' '18000 2.182' 'END 6'
 expect_all err "$rising"
+
+# The example's outflow at 102 m is 41.34 m3/s. That inflow rests on a first row there, with any
+# step. Any less is warned of, once, even if a step would have fallen by far less than a millimetre.
+awk '$1 + 0 >= 102' "$project/example/storage.txt" > short
+steady() {
+  { echo "$1" 50; yes "$2" | head -n 50; } > in
+  expect_exit 0 ./levelpool short "$project/example/outflow.txt" in 102
+  test "$(grep -c ' 102.000$' out)" = 50
+}
+for step in 1 7 60 3600 10800 86400; do
+  steady "$step" 41.34
+  test ! -s err
+  steady "$step" 41.339
+  expect_all err "$below"
+done
+
+# Reaching the first row isn't falling below it. One step that does is enough, wherever it comes.
+printf '0 500\n10 36500\n' > wet_tank
+printf '0 1\n10 1\n' > pump
+printf '3600 5\n0\n0\n2\n2\n0\n' > in
+expect_exit 0 ./levelpool wet_tank pump in 1
+expect_all out '0 1.000' '3600 0.000' '7200 0.000' '10800 1.000' '14400 1.000' 'END 5'
+test ! -s err
+expect_exit 0 ./levelpool wet_tank pump in 0.9999
+expect_all out '0 1.000' '3600 0.000' '7200 0.000' '10800 1.000' '14400 1.000' 'END 5'
+expect_all err "$below"
+
+# If that row has no storage, the reservoir is just empty.
+expect_exit 0 ./levelpool tank pump in 0.5
+test ! -s err
+
+# A level that drains ever closer to the first row never falls below it.
+for step in 60 3600 7200; do
+  { echo "$step" 5000; yes 0 | head -n 5000; } > in
+  expect_exit 0 ./levelpool wet_tank linear in 5
+  test ! -s err
+done
 
 # Levels may be below the datum, and are rounded to the nearest millimetre.
 printf -- '-5 0\n5 36000\n' > low

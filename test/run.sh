@@ -71,6 +71,24 @@ expect_text out 'Spill odds: 0.0% (0 of 5 completed members)'
 expect_text out 'Warnings: 5 of 5 completed members (see the log)'
 test "$(grep -c 'router="levelpool: warning: the level is still rising at the end"$' err)" = 5
 
+# A dry spell before each flood draws the level below 102 m. A storage table that begins there makes
+# up water, so every member is marked.
+mkdir spell
+for member in $(ls members); do
+  { echo 10800 61; yes 5 | head -n 40; tail -n 21 "members/$member"; } > "spell/$member"
+done
+expect_exit 0 forecast spell
+expect_text out 'm2.txt   102.447  dry'
+expect_text out 'Spill odds: 40.0% (2 of 5 completed members)'
+test "$(grep -c warning out)" = 0
+awk '$1 + 0 >= 102' storage.txt > short
+expect_exit 0 "$PROGRAM" --router ./levelpool --storage short --outflow outflow.txt \
+  --start-level 102 --crest 105 spell
+expect_text out 'm2.txt   105.202  spill, with a warning'
+expect_text out 'Spill odds: 80.0% (4 of 5 completed members)'
+expect_text out 'Warnings: 5 of 5 completed members (see the log)'
+test "$(grep -c 'router="levelpool: warning: the level fell below [^\]* first row"$' err)" = 5
+
 # The wettest hydrograph is cut off before its flood, so it mustn't pass for a dry one.
 head -n 5 members/m5.txt > members/m6.txt
 expect_exit 1 forecast members
