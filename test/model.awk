@@ -5,6 +5,7 @@
 # On standard error it has a line for each thing that may be warned of:
 #   long step: at the peak, elsewhere or never
 #   last step: rising, bouncing (it rises, but is too long), not rising or none
+#   first row: made up water, ran dry or never passed
 { sub(/#.*/, "") }
 FNR == 1 { file++ }
 NF == 0 { next }
@@ -69,4 +70,11 @@ END {
   else if (rounded[flows] <= rounded[flows - 1]) last = "not rising"
   else last = is_too_long(at[flows - 1], at[flows]) ? "bouncing" : "rising"
   print "last step:", last > "/dev/stderr"
+
+  # What the reservoir gained, less what came in and wasn't released, came from nowhere. Under a
+  # litre is rounding.
+  for (i = 2; i <= flows; i++)
+    made_up -= surplus(step * (flow[i - 1] + flow[i]) / 2, at[i - 1], at[i])
+  first_row = made_up < 0.001 ? "never passed" : value[1, 1] ? "made up water" : "ran dry"
+  print "first row:", first_row > "/dev/stderr"
 }

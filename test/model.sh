@@ -28,6 +28,7 @@ agrees() {
   cat findings >> all_findings
   warns_when "$1" 'the step is too long' 'long step: at the peak'
   warns_when "$1" 'the level is still rising at the end' 'last step: rising'
+  warns_when "$1" 'the level fell below the storage table' 'first row: made up water'
 }
 
 for member in "$project"/example/members/*; do
@@ -84,9 +85,21 @@ draw() {
 }
 
 for seed in $(seq 200); do
-  agrees "seed $seed" storage outflow inflow "$(draw "$seed")"
+  start=$(draw "$seed")
+  agrees "seed $seed" storage outflow inflow "$start"
+
+  # The harm would be other levels than the whole table's, with no warning. This leaves out the
+  # rows that the starting level doesn't need.
+  mv out whole
+  awk -v start="$start" '$1 <= start && NR < last { first = NR } { row[NR] = $0 }
+    END { for (n = first; n <= NR; n++) print row[n] }' last="$(wc -l < storage)" storage > short
+  agrees "seed $seed, with a short table" short outflow inflow "$start"
+  cmp -s whole out || expect_text err 'the level fell below the storage table'
 done
 
 # Each kind was drawn.
 for kind in 'at the peak' elsewhere never; do expect_text all_findings "long step: $kind"; done
 for kind in rising bouncing 'not rising' none; do expect_text all_findings "last step: $kind"; done
+for kind in 'made up water' 'ran dry' 'never passed'; do
+  expect_text all_findings "first row: $kind"
+done
