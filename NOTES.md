@@ -47,7 +47,8 @@ None.
 - If a member can't be read just then, as when it's cut during the read, there's no report, and a message names it. At the start, nothing is run.
 - The router rounds each level to the nearest millimetre for printing, and carries on from the unrounded one.
 - The router refuses a negative flow, a hydrograph with more or fewer flows than it declares, a starting level outside the storage table, a byte-order mark, and a line of over 255 bytes before its comment.
-- An outflow table that begins above the storage table has to begin with no flow. The level never falls below the storage table's first row.
+- An outflow table that begins above the storage table has to begin with no flow.
+- A step that would have gone below the storage table by far less than a millimetre is still warned of. Only a ten-millionth of a millimetre is put down to rounding.
 - A step is too long if it's over twice the reservoir's response time and moves the level by a millimetre or more. Any level that prints as the largest counts as the peak for that warning, and the member still completes. A last step that's too long, and isn't at the peak, draws no warning of either kind, even if it rises.
 - Swapped tables on a reservoir that starts empty get no warning, since the level never moves by a millimetre.
 - An item of `--hours` is digits alone, so `012` is 12, and `+12`, `12.0` and `1e1` are refused. Neither list may have blank space in it.

@@ -109,6 +109,8 @@ It prints the time in seconds and the level in metres for each step, and then `E
 
 `#` begins a comment, and the last line needs a line ending too. Tables are interpolated linearly. If a flood rises above one, its last segment is extended, and the router warns of that. It also warns of a step that's so long that levels may overshoot, but only if that step begins or ends at the largest level that it prints.
 
+If any step would have gone below the storage table, the level is held at its first row. Unless that row's storage is zero, that makes up water, and the router warns once that `the level fell below the storage table, and was held at its first row`. Resting on that row draws no warning.
+
 It warns that `the level is still rising at the end` if its last printed level is higher than the one before, since the real peak may come later. The exception is a last step that's too long, since a nearly empty dam's level bounces. A single flow draws no warning. **A flood that hasn't begun by the end goes unnoticed.**
 
 ## What's proved
@@ -155,7 +157,7 @@ The proofs stop at Stet's libraries. They rely on those to list and identify the
 
 ## What's only tested
 
-- The C router. Its levels and its warnings of a long step and a rising level are compared with a separately written model's, on the example and on 200 generated reservoirs, and with answers worked out by hand. Each of its warnings is tested on both sides of its limit, and so are its main refusals. The example's reports and outlook are compared with those above.
+- The C router. Its levels and its warnings of a long step, a rising level and a fall below the table are compared with a separately written model's, on the example and on 200 generated reservoirs, and with answers worked out by hand. Each of its warnings is tested on both sides of its limit, and so are its main refusals. The example's reports and outlook are compared with those above.
 - How the router is started: that it's given the member's hydrograph, the tables and the starting level, and that its output and errors are captured.
 - That overdue runs are killed on time, along with what they started, and that the timeouts stand still while the command is suspended.
 - The messages that name a changed or unreadable table or folder, and that the log is still written.

@@ -175,6 +175,15 @@ static double level_for(const struct reservoir *r, double target)
     }
 }
 
+/* The level with this indication would be below the storage table. The margin keeps rounding errors
+ * from deciding a level that rests on the first row. It's far less than a millimetre, since the
+ * shortfalls of many short steps add up. */
+static int is_below_table(const struct reservoir *r, double target)
+{
+    double bottom = r->storage.rows[0].level, least = indication(r, bottom);
+    return least - target > indication(r, bottom + 1e-10) - least;
+}
+
 /* The method overshoots where a step is more than twice the reservoir's response time, dS/dO.
  * The margin keeps rounding errors from deciding a step that's exactly twice that. */
 static int may_overshoot(const struct reservoir *r, double from, double to)
@@ -209,7 +218,7 @@ static void route(struct reservoir *r, const char *hydrograph, double level)
     struct input in = open_input(hydrograph);
     double header[2], count, done, inflow, peak = level;
     double long_step_top = -HUGE_VAL; /* the highest level that a long step began or ended at */
-    int is_rising = 0;
+    int fell_below = 0, is_rising = 0;
 
     if (!read_numbers(&in, header, 2) || !is_count(header[0]) || !is_count(header[1]))
         reject(&in, "expected the step in whole seconds, and the number of flows");
@@ -221,9 +230,11 @@ static void route(struct reservoir *r, const char *hydrograph, double level)
     for (done = 1; done < count; done++) {
         double next_inflow = read_flow(&in);
         double carried = 2 * value_at(r->storage, level) / r->step - value_at(r->outflow, level);
-        double next_level = level_for(r, inflow + next_inflow + carried);
+        double target = inflow + next_inflow + carried;
+        double next_level = level_for(r, target);
         double top = level > next_level ? level : next_level;
         if (top > long_step_top && may_overshoot(r, level, next_level)) long_step_top = top;
+        if (is_below_table(r, target)) fell_below = 1;
         /* With long steps, a nearly empty dam's level bounces, and that isn't a flood. */
         if (done == count - 1 && in_millimetres(next_level) > in_millimetres(level))
             is_rising = !may_overshoot(r, level, next_level);
@@ -237,6 +248,10 @@ static void route(struct reservoir *r, const char *hydrograph, double level)
 
     if (peak > top_of(r->storage) || peak > top_of(r->outflow))
         fputs("levelpool: warning: the level rose above a table, which was extended\n", stderr);
+    /* A first row with no storage is an empty reservoir. Holding any other makes up water. */
+    if (fell_below && r->storage.rows[0].value > 0)
+        fputs("levelpool: warning: the level fell below the storage table, "
+              "and was held at its first row\n", stderr);
     /* A long step away from the peak, as when a dam drains nearly empty, isn't worth a warning. */
     if (in_millimetres(long_step_top) == in_millimetres(peak))
         fputs("levelpool: warning: the step is too long, so levels may overshoot\n", stderr);
