@@ -44,11 +44,11 @@ None.
 - If both tables have changed by the end, both are named, and they come before any folder.
 - A member that's a link has the bytes of what it leads to, wherever that is. A pipe or a subfolder that appears or vanishes changes its folder, as any member does.
 - A repeated folder isn't looked at again, even if it's a link that leads somewhere else by the end.
-- If a member can't be read just then, as when it's cut during the read, there's no report, and a message names it. At the start, nothing is run.
+- If a member is only unreadable for the moment, as when it's cut while the command reads it, there's no report, and a message names it. If that's at the start, nothing is run.
 - The router rounds each level to the nearest millimetre for printing, and carries on from the unrounded one.
 - The router refuses a negative flow, a hydrograph with more or fewer flows than it declares, a starting level outside the storage table, a byte-order mark, and a line of over 255 bytes before its comment.
 - An outflow table that begins above the storage table has to begin with no flow.
-- A step that would have gone below the storage table by far less than a millimetre is still warned of. Only a ten-millionth of a millimetre is put down to rounding.
+- A step that would have gone below the storage table is warned of even if that's by far less than a millimetre. Up to a ten-millionth of a millimetre is put down to rounding.
 - A step is too long if it's over twice the reservoir's response time and moves the level by a millimetre or more. Any level that prints as the largest counts as the peak for that warning, and the member still completes. A last step that's too long, and isn't at the peak, draws no warning of either kind, even if it rises.
 - Swapped tables on a reservoir that starts empty get no warning, since the level never moves by a millimetre.
 - An item of `--hours` is digits alone, so `012` is 12, and `+12`, `12.0` and `1e1` are refused. Neither list may have blank space in it.
