@@ -4,39 +4,34 @@
 None.
 
 ## Rules that must always hold
-1. The spill odds are the spilling members divided by the completed members, and the report says how many members were excluded.
+1. The spill odds are the spilling members divided by the completed members. The report says how many members were excluded, and all of its counts agree with its rows.
 2. A completed member spills exactly when its peak, in whole millimetres, is above the crest. A peak at the crest is dry.
-3. A member whose output stops partway, or whose run was killed, is excluded. It's never counted as dry.
-4. Each member's peak is the largest level that its run printed.
+3. A member whose output stops partway, or whose run was killed, is excluded. It never counts as dry, or as a spill, even if it had passed the crest.
+4. Each member's peak is the largest level that its run printed. A level on a line that was cut off doesn't count.
 5. Every member is run once, and is in the report once, with its own run's result.
-6. A run that overstays its timeout is killed, and doesn't hold up the others.
-7. A completed member that the router warned about is always marked and counted, and no other is.
-8. The summary's counts agree with the rows.
+6. A run that overstays its timeout, which counts from its own start, is killed at once with any processes that it started. It doesn't hold up the others.
+7. A completed member that the router warned about is always marked and counted, and no other is. A warning never changes the router's levels, the odds or the exit code.
+8. A member's log line ends with the last 1,000 bytes of its run's errors, not counting blank space at their end. Any of those that aren't UTF-8 are shown as `�`.
 9. No report is printed if a table, or a folder's members, differ at the end from what they were at the start.
-10. Cutting any run short, or killing it, never raises the low end of an outlook's range or lowers its high end. That leaves out a run whose output is then whole and that exits with 0. It has completed, whatever it might have gone on to print.
-11. The crest's `end` row has the summary's spill odds, and the odds never fall with a later hour or rise with a higher level.
+10. If any folder can't be listed or has no members, nothing is run. So a delivery that's missing altogether never passes for a smaller ensemble, though one that has stalled partway does.
+11. The summary and the outlook's table are the same however the members are divided among folders, and in whatever order the folders are given.
 12. Asking for an outlook changes nothing in the rest of the report, the log or the exit code.
-13. Memory doesn't grow with the length of a run's output, or with the hydrographs' size.
-14. If any folder can't be listed or has no members, nothing is run. A missing delivery never passes for a smaller ensemble.
-15. The summary and the outlook's table are the same however the members are divided among folders, and in whatever order the folders are given.
-16. With one folder, the report and the log name a member without its folder.
-17. A member's log line ends with the end of its run's errors.
-18. The router's warnings never change its levels, the odds or the exit code.
+13. The crest's `end` row has the summary's spill odds, and the odds never fall with a later hour or rise with a higher level.
+14. Cutting any run short, or killing it, never raises the low end of an outlook's range or lowers its high end. That leaves out a run whose output is then whole and that exits with 0. It has completed, whatever it might have gone on to print.
+15. Memory doesn't grow with the length of a run's output, or with the hydrographs' size.
 
 ## Other rules
-- A run that passes the crest and is then cut short is excluded, and doesn't count as a spill.
 - A member whose flood rises above a table completes, on the extended table.
 - A table that's cut at the end of a line is just a shorter table.
 - The crest isn't checked against the tables.
 - A level that's spelled `1e2` or `+1` is read as its value.
 - A run that prints all of its output, and then fails or overstays its timeout, is excluded too.
-- A run's timeout counts from its own start. The run is then killed at once, with any processes that it started.
 - When a run exits, anything that it left running is killed at once. So a script that wraps the router has to wait for its own filters, or members may be excluded as truncated. `levelpool "$@" | tee log` does, and `exec > >(tee log)` doesn't.
 - While the command is suspended, as by Ctrl-Z, no run is killed and the timeouts stand still. Each suspension takes at most half a second from them.
-- A level on a line that was cut off doesn't count toward the peak. A member that printed no level has "-" for its peak.
+- A member that printed no level has "-" for its peak.
 - An output line of over 80 bytes, or a level with a fraction of a millimetre, is garbled. A crest or a starting level with such a fraction is refused.
 - If no member completed, the odds are "unknown". Odds that would round to 0% or 100%, and aren't exactly that, are "under 0.1%" or "over 99.9%".
-- Members are started and reported folder by folder, in the order given, and within a folder in the byte order of their names. They're logged as they end. The log keeps the last 1,000 bytes of a run's errors, not counting blank space at their end. Any of those that aren't UTF-8 are shown as `�`.
+- Members are started and reported folder by folder, in the order given, and within a folder in the byte order of their names. They're logged as they end.
 - Names begin with their folder whenever more than one is given, even if the others are repeats of the first.
 - Anything but blank space on a run's standard error is a warning, even if it came from a script that wraps the router.
 - If nobody is reading the log, as under a pager, the runs carry on. The waiting lines are written when a later member ends, and all of them come before the report.
