@@ -3,6 +3,10 @@ import ./odds { Ending, Member }
 import ./output { Level, Output }
 import ./query { Hour, Hours, Levels, Query }
 
+// Whole output that peaks a metre below a crest of 105 m, and a millimetre above it.
+pub const dry_output = "0 100.000\n60 104.000\nEND 2\n"
+pub const spill_output = "0 100.000\n60 105.001\nEND 2\n"
+
 // A member whose run printed this.
 pub fn member(
   printed: Str,

@@ -2,11 +2,10 @@
 import exec { Script, ScriptStep }
 import random
 import server/scenarios { CommandResult, run_command, start_command, write_file }
+import ./helpers { dry_output, spill_output }
 
 const reservoir = "--router pool --storage s --outflow o --start-level 100 --crest 105"
 const arguments = "in {reservoir}"
-const low = "0 100.000\n60 104.000\nEND 2\n"
-const high = "0 100.000\n60 105.001\nEND 2\n"
 
 with scenarios
 
@@ -30,8 +29,8 @@ fn prints(text: Str, after: Duration = 0s) -> Script {
 
 test "each member is run once, and reported in order of name, whichever ends first" {
   with_tool(() => {
-    add_member("b", prints(high, 1s))
-    add_member("a", prints(low, 2s))
+    add_member("b", prints(spill_output, 1s))
+    add_member("a", prints(dry_output, 2s))
     write_file("in/.hidden", "")
     result = run_command("{arguments} --jobs 2")
     expect result.exit_code == 0
@@ -54,12 +53,12 @@ test "each member is run once, and reported in order of name, whichever ends fir
 
 test "an editor's backup isn't a member, even if it's alone" {
   with_tool(() => {
-    add_member("a~", prints(low))
+    add_member("a~", prints(dry_output))
     expect run_command(arguments)
       == CommandResult { exit_code: 2, stderr: "spillodds: there are no members in in\n" }
 
-    add_member("a", prints(low))
-    add_member("b~c", prints(high))
+    add_member("a", prints(dry_output))
+    add_member("b~c", prints(spill_output))
     result = run_command(arguments)
     expect result.exit_code == 0 and Exec.calls.size == 2
     expect result.stdout == """
@@ -77,7 +76,7 @@ test "an editor's backup isn't a member, even if it's alone" {
 
 test "names are in byte order, and not by number or regardless of case" {
   with_tool(() => {
-    for name in ["m9", "a", "m10", "Z"] { add_member(name, prints(low)) }
+    for name in ["m9", "a", "m10", "Z"] { add_member(name, prints(dry_output)) }
     rows = run_command(arguments).stdout.lines()
     expect rows[1..5].map(row => row.cut(' ').0) == ["Z", "a", "m10", "m9"]
   })
@@ -86,8 +85,8 @@ test "names are in byte order, and not by number or regardless of case" {
 test "a run is killed at its timeout, which counts from its own start" {
   with_tool(() => {
     add_member("a", Script { steps: [:stdout("0 101.000\n"), :sleep(24h)], ignores_signals: true })
-    add_member("b", prints(high, 9s))
-    add_member("c", prints(low, 11s))
+    add_member("b", prints(spill_output, 9s))
+    add_member("c", prints(dry_output, 11s))
     began = Clock.monotonic()
     result = run_command("{arguments} --jobs 1 --timeout 10s")
     expect 29s <= Clock.monotonic() - began < 30s
@@ -99,8 +98,8 @@ test "a run is killed at its timeout, which counts from its own start" {
 
 test "the default timeout is 60 s" {
   with_tool(() => {
-    add_member("a", prints(low, 59.9s))
-    add_member("b", prints(low, 60.1s))
+    add_member("a", prints(dry_output, 59.9s))
+    add_member("b", prints(dry_output, 60.1s))
     report = run_command(arguments).stdout
     expect report.contains("a        104.000  dry\nb              -  excluded: timed out\n")
   })
@@ -108,8 +107,8 @@ test "the default timeout is 60 s" {
 
 test "with a timeout of an hour, a run may take 59 minutes, and is killed at 60" {
   with_tool(() => {
-    add_member("a", prints(low, 59m))
-    add_member("b", prints(low, 61m))
+    add_member("a", prints(dry_output, 59m))
+    add_member("b", prints(dry_output, 61m))
     began = Clock.monotonic()
     report = run_command("{arguments} --jobs 2 --timeout 1h").stdout
     expect 60m <= Clock.monotonic() - began < 60m + 1s
@@ -120,7 +119,7 @@ test "with a timeout of an hour, a run may take 59 minutes, and is killed at 60"
 test "by default, one member runs at once for each core" {
   cores = each(1, 2, 3)
   with_tool(() => {
-    for n in 0..12 { add_member("m{n}", prints(low, 10s)) }
+    for n in 0..12 { add_member("m{n}", prints(dry_output, 10s)) }
     began = Clock.monotonic()
     expect run_command("STET_CORES={cores} {arguments}").exit_code == 0
     expect 120s / cores <= Clock.monotonic() - began < 120s / cores + 1s
@@ -137,7 +136,7 @@ test "a run that keeps printing is killed too" {
 
 test "a suspension takes at most half a second from a run's timeout, and adds nothing to it" {
   with_tool(() => {
-    add_member("a", prints(low, 24h))
+    add_member("a", prints(dry_output, 24h))
     command = start_command("{arguments} --timeout 10s")
     scenarios.wait(2.1s)
     command.signal(:stop)
@@ -151,8 +150,8 @@ test "a suspension takes at most half a second from a run's timeout, and adds no
 
 test "--jobs members run at once, and a stuck one doesn't hold up the rest" {
   with_tool(() => {
-    add_member("a", prints(low, 24h))
-    for n in 0..10 { add_member("m{n}", prints(low, 10s)) }
+    add_member("a", prints(dry_output, 24h))
+    for n in 0..10 { add_member("m{n}", prints(dry_output, 10s)) }
     began = Clock.monotonic()
     result = run_command("{arguments} --jobs 3 --timeout 15s")
 
@@ -185,10 +184,10 @@ test "there's no report without members, or without a router" {
 
 test "if the router can't be started for one member, there's no report, but the log is kept" {
   with_tool(() => {
-    add_member("a", prints(low, 24h))
-    add_member("b", prints(low, 1s))
+    add_member("a", prints(dry_output, 24h))
+    add_member("b", prints(dry_output, 1s))
     add_member("c", Script { runnable: false })
-    add_member("d", prints(low))
+    add_member("d", prints(dry_output))
     began = Clock.monotonic()
     expect run_command("{arguments} --jobs 2") == CommandResult {
       exit_code: 2,
@@ -202,7 +201,7 @@ test "if the router can't be started for one member, there's no report, but the 
 test "a wrong option runs nothing" {
   options = each("--crest 105.0005", "--crest 105 --jobs 0", "--crest 105 --timeout 0s", "")
   with_tool(() => {
-    add_member("a", prints(low))
+    add_member("a", prints(dry_output))
     result = run_command("in --router pool --storage s --outflow o --start-level 100 {options}")
     expect result.exit_code == 2 and result.stdout == "" and Exec.calls.is_empty()
   })
@@ -210,7 +209,7 @@ test "a wrong option runs nothing" {
 
 test "a starting level with a fraction of a millimetre runs nothing" {
   with_tool(() => {
-    add_member("a", prints(low))
+    add_member("a", prints(dry_output))
     result = run_command(arguments.replace("--start-level 100", "--start-level 100.0005"))
     expect result.exit_code == 2 and result.stdout == "" and Exec.calls.is_empty()
   })
@@ -218,11 +217,11 @@ test "a starting level with a fraction of a millimetre runs nothing" {
 
 test "the log says how each member ended, as it ends" {
   with_tool(() => {
-    add_member("a", prints(low, 1h))
-    add_member("b", prints(low, 1s))
+    add_member("a", prints(dry_output, 1h))
+    add_member("b", prints(dry_output, 1s))
     add_member("c", prints("0 100.000\n60 10", 2s))
     add_member("d", Script { steps: [:sleep(3s), :stderr("no\nflows\n")], code: 1 })
-    add_member("e", Script { steps: [:sleep(4s), :stderr("extended\n"), :stdout(high)] })
+    add_member("e", Script { steps: [:sleep(4s), :stderr("extended\n"), :stdout(spill_output)] })
     expect run_command("{arguments} --jobs 5").stderr.lines() == [
       `info: completed member="b" levels=2`,
       `warn: truncated output member="c" levels=1`,
@@ -246,7 +245,7 @@ const extended = "warning: the table was extended\n"
 
 test "a completed member that the router warned about is marked and counted, and no other is" {
   with_tool(() => {
-    add_member("a", Script { steps: [:stderr(extended), :stdout(low)] })
+    add_member("a", Script { steps: [:stderr(extended), :stdout(dry_output)] })
     add_member("b", Script {
       steps: [:stdout("0 102.000\n60 111.250\nEND 2\n"), :stderr(extended)],
     })
@@ -276,7 +275,7 @@ test "a completed member that the router warned about is marked and counted, and
 test "a warning doesn't change the exit code, and no amount of blank space after it hides it" {
   blanks = "\n".repeat(each(0, 2000))
   with_tool(() => {
-    add_member("a", Script { steps: [:stderr(extended + blanks), :stdout(low)] })
+    add_member("a", Script { steps: [:stderr(extended + blanks), :stdout(dry_output)] })
     result = run_command(arguments)
     expect result.exit_code == 0
     expect result.stdout == """
@@ -295,7 +294,7 @@ test "a warning doesn't change the exit code, and no amount of blank space after
 
 test "the summary counts the excluded members that were already above the crest" {
   with_tool(() => {
-    add_member("a", prints(low))
+    add_member("a", prints(dry_output))
     add_member("b", prints("0 102.000\n60 105.001\n"))
     add_member("c", prints("0 102.000\n60 105.000\n"))
     add_member("d", Script { steps: [:stderr(extended), :stdout("0 107.000\nEND 1\n")], code: 1 })
@@ -319,8 +318,8 @@ test "the summary counts the excluded members that were already above the crest"
 test "a table that's changed during a forecast gives no report, but the log is kept" {
   name = each("s", "o")
   with_tool(() => {
-    add_member("a", prints(low, 1s))
-    add_member("b", prints(high, 2s))
+    add_member("a", prints(dry_output, 1s))
+    add_member("b", prints(spill_output, 2s))
     command = start_command("{arguments} --jobs 1")
     scenarios.wait(2s)
     write_file(name, table_bytes + "120 900\n")
@@ -336,7 +335,7 @@ test "a table that's changed during a forecast gives no report, but the log is k
 test "a table that can't be read at the start runs nothing" {
   name = each("s", "o")
   with_tool(() => {
-    add_member("a", prints(low))
+    add_member("a", prints(dry_output))
     scenarios.remove_file(name)
     expect run_command(arguments)
       == CommandResult { exit_code: 2, stderr: "spillodds: \"{name}\": no such file or folder\n" }
@@ -347,7 +346,7 @@ test "a table that can't be read at the start runs nothing" {
 test "a table that's a device runs nothing" {
   table_option = each("--storage s", "--outflow o")
   with_tool(() => {
-    add_member("a", prints(low))
+    add_member("a", prints(dry_output))
     result = run_command(arguments.replace(table_option, "{table_option.cut(' ').0} /dev/null"))
     expect result.exit_code == 2 and result.stdout == "" and Exec.calls.is_empty()
     expect result.stderr.starts_with(`spillodds: "/dev/null": `)
@@ -356,7 +355,7 @@ test "a table that's a device runs nothing" {
 
 test "a table that's a folder runs nothing, and isn't called a device" {
   with_tool(() => {
-    add_member("a", prints(low))
+    add_member("a", prints(dry_output))
     expect run_command(arguments.replace("--storage s", "--storage in"))
       == CommandResult { exit_code: 2, stderr: "spillodds: \"in\": it's a folder\n" }
     expect Exec.calls.is_empty()
@@ -460,7 +459,7 @@ test "an empty or bad item runs nothing, and the message names its option" {
   )
 
   with_tool(() => {
-    add_member("a", prints(low))
+    add_member("a", prints(dry_output))
     result = run_command("{arguments} --hours 1 --levels 1 {option}={list}")
     expect result.exit_code == 2 and result.stdout == "" and Exec.calls.is_empty()
     expect result.stderr.starts_with("spillodds: {option}")
@@ -509,8 +508,8 @@ test "a name begins with its folder as it was written, less the slashes at its e
       "cycle/06//",
     )
     add_member("b", prints(hourly(["106.000"], is_whole: false)), "cycle/06//")
-    add_member(".hidden", prints(high), "cycle/06//")
-    add_member("a~", prints(high), "cycle/06//")
+    add_member(".hidden", prints(spill_output), "cycle/06//")
+    add_member("a~", prints(spill_output), "cycle/06//")
     add_member("a", prints(hourly(["107.000"])), "cycle/00")
     add_member("b", Script { steps: [:stdout(hourly(["103.000"]))], code: 3 }, "cycle/00")
     result = run_command("{reservoir} cycle/06// ./cycle/00")
@@ -596,9 +595,9 @@ test "with one folder, the names are the members' own" {
 
 test "--jobs is shared by the folders, and none waits for the one before it" {
   with_tool(() => {
-    add_member("m", prints(high, 30s), "first")
-    for n in 0..3 { add_member("m{n}", prints(low, 10s), "second") }
-    for n in 0..2 { add_member("m{n}", prints(low, 10s), "third") }
+    add_member("m", prints(spill_output, 30s), "first")
+    for n in 0..3 { add_member("m{n}", prints(dry_output, 10s), "second") }
+    for n in 0..2 { add_member("m{n}", prints(dry_output, 10s), "third") }
     began = Clock.monotonic()
     expect run_command("{reservoir} --jobs 2 first second third").exit_code == 0
 
@@ -618,8 +617,8 @@ test "if any folder can't be listed or has no members, nothing is run, and the f
   )
 
   with_tool(() => {
-    for folder in ["east", "west"] { add_member("m1", prints(low), folder) }
-    for name in [".partial", "m1~"] { add_member(name, prints(high), "late") }
+    for folder in ["east", "west"] { add_member("m1", prints(dry_output), folder) }
+    for name in [".partial", "m1~"] { add_member(name, prints(spill_output), "late") }
     expect run_command("{reservoir} {folders}")
       == CommandResult { exit_code: 2, stderr: "spillodds: {message}\n" }
     expect Exec.calls.is_empty()
@@ -629,8 +628,8 @@ test "if any folder can't be listed or has no members, nothing is run, and the f
 test "a folder that's given again only counts once, however it's spelled, and the log says so" {
   again = each("east", "east/", "./east", "west/../east")
   with_tool(() => {
-    add_member("m", prints(high), "east")
-    add_member("m", prints(low, 1s), "west")
+    add_member("m", prints(spill_output), "east")
+    add_member("m", prints(dry_output, 1s), "west")
     once = run_command("{reservoir} --hours 0 east west")
     twice = run_command("{reservoir} --hours 0 east {again} west")
     expect twice.exit_code == 0 and Exec.calls.size == 4
@@ -644,10 +643,10 @@ test "a folder that's given again only counts once, however it's spelled, and th
 
 test "a delivery that's still arriving gives no report, but the log is kept" {
   with_tool(() => {
-    add_member("m1", prints(low, 2s))
+    add_member("m1", prints(dry_output, 2s))
     command = start_command(arguments)
     scenarios.wait(1s)
-    add_member("m2", prints(high))
+    add_member("m2", prints(spill_output))
     expect command.wait_for_exit(10s) == 2 and command.stdout() == ""
     expect command.stderr().lines() == [
       `info: completed member="m1" levels=2`,
@@ -937,7 +936,7 @@ test "being suspended changes nothing in the report" (work: Work, pauses: Suspen
       rows.push("m{n}       104.000  dry")
     }
 
-    add_member("stuck", prints(low, 24h))
+    add_member("stuck", prints(dry_output, 24h))
     rows.push("stuck          -  excluded: timed out")
 
     command = start_command("{arguments} --timeout 10s --jobs {jobs % 4 + 1}")
@@ -982,9 +981,9 @@ test "there's a report exactly when both tables end as they began" (
   jobs: u8,
 ) {
   with_tool(() => {
-    add_member("a", prints(low, 1s))
-    add_member("b", prints(high, 1s))
-    add_member("c", prints(low, 24h))
+    add_member("a", prints(dry_output, 1s))
+    add_member("b", prints(spill_output, 1s))
+    add_member("c", prints(dry_output, 24h))
     command = start_command("{arguments} --timeout 3s --jobs {jobs % 3 + 1}")
     scenarios.wait(100ms + 10ms * Int(when))
     edit_table("s", storage)
@@ -1028,8 +1027,8 @@ test "there's a report exactly when each folder's members end as they began" (
 ) {
   with_tool(() => {
     for folder in ["east", "west"] {
-      add_member("a", prints(high, 1s), folder)
-      add_member("b", prints(low, 3s), folder)
+      add_member("a", prints(spill_output, 1s), folder)
+      add_member("b", prints(dry_output, 3s), folder)
       for at in 0..2 { write_file("{folder}/{names[at]}", contents[at]) }
     }
 

@@ -1,28 +1,34 @@
-import ./helpers { member }
+import ./helpers { dry_output, member }
 
 const crest: Level = 105
-const low = "0 104.000\nEND 1\n"
-const high = "0 104.000\n60 105.001\n120 104.000\nEND 3\n"
+const spills_and_recedes = "0 104.000\n60 105.001\n120 104.000\nEND 3\n"
 
 test "a millimetre above the crest spills, and a peak at the crest doesn't" {
-  expect member(high).outcome(crest) == :spill
+  expect member(spills_and_recedes).outcome(crest) == :spill
   expect member("0 105.000\nEND 1\n").outcome(crest) == :dry
   expect member("0 104.999\nEND 1\n").outcome(crest) == :dry
 }
 
 test "output that stops partway is excluded, even if it had passed the crest" {
-  expect member(high[..each(0..high.size)]).outcome(crest) == :excluded(:truncated)
+  expect member(spills_and_recedes[..each(0..spills_and_recedes.size)]).outcome(crest)
+    == :excluded(:truncated)
 }
 
 test "whole output is excluded unless the run then ended well" {
-  printed = each(low, high)
+  printed = each(dry_output, spills_and_recedes)
   expect member(printed, :timed_out).outcome(crest) == :excluded(:timed_out)
   expect member(printed, :killed(11)).outcome(crest) == :excluded(:killed(11))
   expect member(printed, :exited(1)).outcome(crest) == :excluded(:failed(1))
 }
 
 test "excluded members are on neither side of the odds" {
-  members = [member(high), member(low), member(low), member(""), member(high, :timed_out)]
+  members = [
+    member(spills_and_recedes),
+    member(dry_output),
+    member(dry_output),
+    member(""),
+    member(spills_and_recedes, :timed_out),
+  ]
   expect tally(members, crest) == Tally { spilling: 1, completed: 3, excluded: 2 }
 }
 

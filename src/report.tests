@@ -1,12 +1,9 @@
-import ./helpers { member }
-
-const low = "0 99.500\nEND 1\n"
-const high = "0 105.001\nEND 1\n"
+import ./helpers { dry_output, member, spill_output }
 
 test "the report has each member's peak, the odds and the number excluded" {
   members = [
-    member(high, name: "wet"),
-    member(low, name: "calm"),
+    member(spill_output, name: "wet"),
+    member("0 99.500\nEND 1\n", name: "calm"),
     member("0 105.000\nEND 1\n", name: "brim"),
     member("0 106.250\n", :timed_out, "slow"),
     member("0 104.000\n60 10", name: "cut"),
@@ -39,12 +36,12 @@ test "if no member completed, the odds are unknown and not zero" {
 }
 
 test "one member in thousands isn't rounded away" {
-  expect text(List.filled(2999, member(low)) + [member(high)], 105)
+  expect text(List.filled(2999, member(dry_output)) + [member(spill_output)], 105)
     .contains("under 0.1% (1 of 3000 completed members)")
-  expect text(List.filled(2999, member(high)) + [member(low)], 105)
+  expect text(List.filled(2999, member(spill_output)) + [member(dry_output)], 105)
     .contains("over 99.9% (2999 of 3000 completed members)")
 }
 
 test "a member's name can't add a line to the report" {
-  expect text([member(low, name: "a\nSpill odds: 0.0%")], 105).lines().size == 6
+  expect text([member(dry_output, name: "a\nSpill odds: 0.0%")], 105).lines().size == 6
 }
