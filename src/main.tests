@@ -664,10 +664,17 @@ test "giving no folder is refused" {
 }
 
 type Offset = Int where -3 <= it <= 1  // Millimetres from the crest.
-type Fate = finishes | hangs | fails_at_end | stops_early(u8)
-type Remarks = List<Remark> where it.size <= 3
-data Drawn { first: Offset, rest: List<Offset>, fate: Fate, seconds: u8, remarks: Remarks }
-type Ensemble = List<Drawn> where 1 <= it.size <= 8
+
+fn metres(offset: Int) -> Text {
+  "{(105_000 + offset) / 1000}.{((105_000 + offset) % 1000).zero_pad(3)}"
+}
+
+// A line with a level. Its time is on the hour, or a second to either side.
+data Line { hour: NearHour, slip: Slip, offset: Offset }
+type NearHour = Int where 0 <= it <= 3
+type Slip = Int where -1 <= it <= 1
+
+fn Line.time(self) -> Int { max(@hour * 3600 + @slip, 0) }
 
 // What a run writes to its standard error, before or after its levels.
 data Remark { is_blank: Bool, is_long: Bool, is_late: Bool }
@@ -676,41 +683,54 @@ fn Remark.text(self) -> Text {
   (if @is_blank { " \t\r\n" } else { "look" }).repeat(if @is_long { 300 } else { 1 })
 }
 
-fn metres(offset: Int) -> Text {
-  "{(105_000 + offset) / 1000}.{((105_000 + offset) % 1000).zero_pad(3)}"
+// All that the router does with one member. The lines' times come in any order.
+data Run { lines: Lines, fate: Fate, seconds: u8, remarks: Remarks }
+type Lines = List<Line> where it.size >= 1
+type Fate = finishes | hangs | fails_at_end | stops_early(u8)
+type Remarks = List<Remark> where it.size <= 3
+
+fn Run.text(self) -> Text {
+  var text = ""
+  for line in @lines { text.add("{line.time()} {metres(line.offset)}\n") }
+  text.add("END {@lines.size}\n")
+  if @fate is :stops_early(at) { text.truncate(Int(at) % text.size) }
+  text
 }
+
+// The lines that it prints in full.
+fn Run.seen(self) -> List<Line> { @lines.first_items(@text().count("\n")) }
+
+// Half of the text comes at once and half after the pause, so that runs' chunks are interleaved.
+fn Run.script(self, pause: Duration) -> Script {
+  text = @text()
+  half = text.size / 2
+  var steps: List<ScriptStep> = [:stdout(text[..half]), :sleep(pause), :stdout(text[half..])]
+  for remark in @remarks {
+    steps.insert(if remark.is_late { steps.size } else { 0 }, :stderr(remark.text()))
+  }
+
+  if @fate is :hangs { steps.push(:sleep(1h)) }
+  Script { steps, code: if @fate is :fails_at_end { 1 } else { 0 } }
+}
+
+// A table's row, with just one space between its words.
+fn squeezed(row: Str) -> Text { row.words().list().join(" ") }
+
+type Ensemble = List<Run> where 1 <= it.size <= 8
 
 // The model works from the drawn numbers, and calls nothing of the program's.
 test "the report matches a model, for runs that overlap in any way" (ensemble: Ensemble, jobs: u8) {
   with_tool(() => {
     var rows = List<Text>(), spilling = 0, completed = 0, warned = 0
-    for n, drawn in ensemble {
-      offsets = [drawn.first] + drawn.rest
-      var text = ""
-      for step, offset in offsets { text.add("{step} {metres(offset)}\n") }
-      text.add("END {offsets.size}\n")
-      if drawn.fate is :stops_early(at) { text.truncate(Int(at) % text.size) }
+    for n, run in ensemble {
+      add_member("m{n}", run.script(pause: 1s * Int(run.seconds)))
 
-      // Half comes at once and half later, so that the runs' chunks are interleaved.
-      half = text.size / 2
-      var steps: List<ScriptStep> = [
-        :stdout(text[..half]),
-        :sleep(1s * Int(drawn.seconds)),
-        :stdout(text[half..]),
-      ]
-      for remark in drawn.remarks {
-        steps.insert(if remark.is_late { steps.size } else { 0 }, :stderr(remark.text()))
-      }
-
-      if drawn.fate is :hangs { steps.push(:sleep(1h)) }
-      add_member("m{n}", Script { steps, code: if drawn.fate is :fails_at_end { 1 } else { 0 } })
-
-      peak = offsets.first_items(text.count("\n")).max()
+      peak = run.seen().map(line => line.offset).max()
       spills = peak is some(top) and top > 0
       warning = if spills { ", already above the crest" } else { "" }
-      has_message = drawn.remarks.any(remark => not remark.is_blank)
+      has_message = run.remarks.any(remark => not remark.is_blank)
       mark = if has_message { ", with a warning" } else { "" }
-      outcome = match drawn.fate {
+      outcome = match run.fate {
         :finishes => if spills { "spill{mark}" } else { "dry{mark}" }
         :hangs => "excluded: timed out{warning}"
         :fails_at_end => "excluded: failed with exit code 1{warning}"
@@ -718,16 +738,16 @@ test "the report matches a model, for runs that overlap in any way" (ensemble: E
       }
 
       rows.push("m{n} {peak.map(top => metres(top)) else "-"} {outcome}")
-      if drawn.fate is :finishes { completed += 1 }
-      if drawn.fate is :finishes and spills { spilling += 1 }
-      if drawn.fate is :finishes and has_message { warned += 1 }
+      if run.fate is :finishes { completed += 1 }
+      if run.fate is :finishes and spills { spilling += 1 }
+      if run.fate is :finishes and has_message { warned += 1 }
     }
 
     result = run_command("{arguments} --timeout 5m --jobs {jobs % 8 + 1}")
     lines = result.stdout.lines()
     noun = if completed == 1 { "member" } else { "members" }
     warnings = lines[rows.size + 5..].join("\n")
-    expect lines[1..=rows.size].map(line => line.words().list().join(" ")) == rows
+    expect lines[1..=rows.size].map(line => squeezed(line)) == rows
     expect warnings
       == if warned == 0 {
         ""
@@ -747,55 +767,34 @@ test "the report matches a model, for runs that overlap in any way" (ensemble: E
   })
 }
 
-// Times are drawn on the hour, or a second to either side, and in any order.
-type NearHour = Int where 0 <= it <= 3
-type Slip = Int where -1 <= it <= 1
-data Printed { hour: NearHour, slip: Slip, offset: Offset }
+// With few runs and few lines, a single line often decides a row of the outlook.
+type ShortRun = Run where it.lines.size <= 6
+type ShortRuns = List<ShortRun> where 1 <= it.size <= 5
 
-fn Printed.time(self) -> Int { max(@hour * 3600 + @slip, 0) }
-
-type Forecast = List<Printed> where 1 <= it.size <= 6
-data Routed { lines: Forecast, fate: Fate, seconds: u8 }
-type Routings = List<Routed> where 1 <= it.size <= 5
-data Asked { offsets: List<Offset>, hours: List<NearHour> }
-
-fn Routed.text(self) -> Text {
-  var text = ""
-  for line in @lines { text.add("{line.time()} {metres(line.offset)}\n") }
-  text.add("END {@lines.size}\n")
-  if @fate is :stops_early(at) { text.truncate(Int(at) % text.size) }
-  text
-}
-
-// Half of each run's output comes later, and no two runs end together, so the log has one order.
-// Each goes in the folder at its position in `folders`, or else in "in".
-fn add_routings(runs: [Routed], folders: [Text] = []) {
+// Each takes under 5 s unless it hangs. No two end together, so the log has one order. Each goes in
+// the folder at its position in `folders`, or else in "in".
+fn add_runs(runs: [Run], folders: [Text] = []) {
   for n, run in runs {
-    text = run.text()
-    var steps: List<ScriptStep> = [
-      :stdout(text[..text.size / 2]),
-      :sleep(1s * Int(run.seconds % 4) + 100ms * n),
-      :stdout(text[text.size / 2..]),
-    ]
-    if run.fate is :hangs { steps.push(:sleep(1h)) }
-    script = Script { steps, code: if run.fate is :fails_at_end { 1 } else { 0 } }
-    add_member("m{n}", script, folders.get(n) else "in")
+    pause = 1s * Int(run.seconds % 4) + 100ms * n
+    add_member("m{n}", run.script(pause), folders.get(n) else "in")
   }
 }
+
+// The levels and the hours of an outlook.
+data Asked { offsets: List<Offset>, hours: List<NearHour> }
 
 fn Asked.options(self) -> Text {
   levels = ([0] + @offsets.map(offset => Int(offset))).map(offset => metres(offset)).join(",")
   "--levels {levels}" + @hours.map(hour => " --hours {hour}").join("")
 }
 
-// The model keeps every line, and follows the ticket's words. An hour of none is `end`.
-fn Routed.seen(self) -> List<Printed> { @lines.first_items(@text().count("\n")) }
-
-fn Routed.is_above(self, offset: Int, by: Int?) -> Bool {
+// The model keeps every line, and follows README.md's definitions of "above" and "clear". A time or
+// an hour of none is `end`.
+fn Run.is_above(self, offset: Int, by: Int?) -> Bool {
   @seen().any(line => line.offset > offset and line.time() <= (by else line.time()))
 }
 
-fn Routed.is_clear(self, offset: Int, at: Int?) -> Bool {
+fn Run.is_clear(self, offset: Int, at: Int?) -> Bool {
   if @fate is not :finishes { return false }
   time = at else return not @is_above(offset, none)
   next = @seen().map(line => line.time()).filter(later => later >= time).min() else return false
@@ -806,7 +805,7 @@ fn model_share(count: Int, total: Int) -> Text {
   if total == 0 { "unknown" } else { "{(100.0 * F64(count) / F64(total)).to_fixed(1)}%" }
 }
 
-fn model_row(runs: [Routed], offset: Int, hour: Int?) -> Text {
+fn model_row(runs: [Run], offset: Int, hour: Int?) -> Text {
   time = hour.map(n => n * 3600)
   completed = runs.filter(run => run.fate is :finishes)
   above = completed.count(run => run.is_above(offset, time))
@@ -816,7 +815,7 @@ fn model_row(runs: [Routed], offset: Int, hour: Int?) -> Text {
   "{metres(offset)} {hour.map(n => "{n}") else "end"} {odds} {from} to {to}"
 }
 
-fn model_earliest(runs: [Routed], offset: Int) -> Text {
+fn model_earliest(runs: [Run], offset: Int) -> Text {
   var crossings = List<(Int, Int)>()
   for n, run in runs {
     for line in run.seen() {
@@ -829,7 +828,7 @@ fn model_earliest(runs: [Routed], offset: Int) -> Text {
   "m{n}{mark}, after {time / 3600}:{(time / 60 % 60).zero_pad(2)}:{(time % 60).zero_pad(2)}"
 }
 
-test "the outlook matches a model, and changes nothing else" (runs: Routings, asked: Asked) {
+test "the outlook matches a model, and changes nothing else" (runs: ShortRuns, asked: Asked) {
   var rows: List<Text> = ["", "level (m) by (h) above odds range over all members"]
   var earliest: List<Text> = [""]
   for offset in -3..=1 {
@@ -843,13 +842,13 @@ test "the outlook matches a model, and changes nothing else" (runs: Routings, as
   }
 
   with_tool(() => {
-    add_routings(runs)
+    add_runs(runs)
     plain = run_command("{arguments} --jobs 5 --timeout 10s")
     result = run_command("{arguments} --jobs 5 --timeout 10s {asked.options()}")
     expect result.exit_code == plain.exit_code and result.stderr == plain.stderr
     expect Exec.calls.size == 2 * runs.size
     added = result.stdout.strip_prefix(plain.stdout) else panic("the report has changed")
-    expect added.lines().map(line => line.words().list().join(" ")) == rows + earliest
+    expect added.lines().map(line => squeezed(line)) == rows + earliest
   })
 }
 
@@ -857,7 +856,7 @@ test "the outlook matches a model, and changes nothing else" (runs: Routings, as
 fn totals_in(printed: Str) -> Text { printed.split_text("\n\n").list()[1..3].join("\n\n") }
 
 test "however the members are divided among folders, only their names and order change" (
-  runs: Routings,
+  runs: ShortRuns,
   asked: Asked,
   seed: u64,
   jobs: u8,
@@ -868,8 +867,8 @@ test "however the members are divided among folders, only their names and order 
   order.retain(folder => folders.has(folder))
   options = "{reservoir} --jobs {jobs % 5 + 1} --timeout 10s {asked.options()}"
   with_tool(() => {
-    add_routings(runs)
-    add_routings(runs, folders)
+    add_runs(runs)
+    add_runs(runs, folders)
     together = run_command("{options} in")
     divided = run_command("{options} {order.join(" ")}")
     expect divided.exit_code == together.exit_code and Exec.calls.size == 2 * runs.size
@@ -879,19 +878,19 @@ test "however the members are divided among folders, only their names and order 
     for folder in order {
       prefix = if order.size == 1 { "" } else { "{folder}/" }
       for n, row in together.stdout.lines()[1..=runs.size] {
-        if folders[n] == folder { rows.push(prefix + row.words().list().join(" ")) }
+        if folders[n] == folder { rows.push(prefix + squeezed(row)) }
       }
     }
 
-    expect divided.stdout.lines()[1..=runs.size].map(row => row.words().list().join(" ")) == rows
+    expect divided.stdout.lines()[1..=runs.size].map(row => squeezed(row)) == rows
   })
 }
 
 // The ends of each range in the outlook.
-fn ranges_of(runs: [Routed], asked: Asked) -> List<(F64, F64)> {
+fn ranges_of(runs: [Run], asked: Asked) -> List<(F64, F64)> {
   var printed = ""
   with_tool(() => {
-    add_routings(runs)
+    add_runs(runs)
     printed = run_command("{arguments} --timeout 10s {asked.options()}").stdout
   })
 
@@ -902,16 +901,16 @@ fn ranges_of(runs: [Routed], asked: Asked) -> List<(F64, F64)> {
 }
 
 test "cutting a run short, or killing it, never narrows a range" (
-  runs: Routings,
+  runs: ShortRuns,
   asked: Asked,
   which: u8,
   fate: Fate,
 ) {
   at = Int(which) % runs.size
-  var whole = List<Routed>(), cut = List<Routed>()
+  var whole = List<Run>(), cut = List<Run>()
   for n, run in runs {
-    whole.push(if n == at { Routed { ..run, fate: :finishes } } else { run })
-    cut.push(if n == at { Routed { ..run, fate } } else { run })
+    whole.push(if n == at { Run { ..run, fate: :finishes } } else { run })
+    cut.push(if n == at { Run { ..run, fate } } else { run })
   }
 
   before = ranges_of(whole, asked)
