@@ -1,29 +1,31 @@
 // These tests run the real main on a simulated machine, with scripted routers and simulated time.
+// This file sets that machine up, and tries how the command starts. Each other subject has a file
+// in scenes/.
 import exec { Script, ScriptStep }
 import random
 import server/scenarios { CommandResult, run_command, start_command, write_file }
 import ./helpers { dry_output, spill_output }
 
-const reservoir = "--router pool --storage s --outflow o --start-level 100 --crest 105"
-const arguments = "in {reservoir}"
+pub const reservoir = "--router pool --storage s --outflow o --start-level 100 --crest 105"
+pub const arguments = "in {reservoir}"
 
 with scenarios
 
 // The tables are "s" and "o". What's in them is the router's business.
-const table_bytes = "100 0\n110 50\n"
+pub const table_bytes = "100 0\n110 50\n"
 
-fn with_tool(scene: fn()) {
+pub fn with_tool(scene: fn()) {
   scenarios.run(main, autostart: false, files: [("s", table_bytes), ("o", table_bytes)], scene)
 }
 
 // Adds a member, and says what the router does with it. The router is given the folder with any
 // slashes that it ends in on the command line, so `folder` needs those too.
-fn add_member(name: Str, script: Script, folder: Str = "in") {
+pub fn add_member(name: Str, script: Script, folder: Str = "in") {
   write_file("{folder}/{name}", "")
   Exec.register("pool", script, ["./{folder}/{name}"])
 }
 
-fn prints(text: Str, after: Duration = 0s) -> Script {
+pub fn prints(text: Str, after: Duration = 0s) -> Script {
   Script { steps: [:sleep(after), :stdout(text)] }
 }
 
@@ -315,53 +317,6 @@ test "the summary counts the excluded members that were already above the crest"
   })
 }
 
-test "a table that's changed during a forecast gives no report, but the log is kept" {
-  name = each("s", "o")
-  with_tool(() => {
-    add_member("a", prints(dry_output, 1s))
-    add_member("b", prints(spill_output, 2s))
-    command = start_command("{arguments} --jobs 1")
-    scenarios.wait(2s)
-    write_file(name, table_bytes + "120 900\n")
-    expect command.wait_for_exit(10s) == 2 and command.stdout() == ""
-    expect command.stderr().lines() == [
-      `info: completed member="a" levels=2`,
-      `info: completed member="b" levels=2`,
-      "spillodds: the table \"{name}\" changed during the forecast",
-    ]
-  })
-}
-
-test "a table that can't be read at the start runs nothing" {
-  name = each("s", "o")
-  with_tool(() => {
-    add_member("a", prints(dry_output))
-    scenarios.remove_file(name)
-    expect run_command(arguments)
-      == CommandResult { exit_code: 2, stderr: "spillodds: \"{name}\": no such file or folder\n" }
-    expect Exec.calls.is_empty()
-  })
-}
-
-test "a table that's a device runs nothing" {
-  table_option = each("--storage s", "--outflow o")
-  with_tool(() => {
-    add_member("a", prints(dry_output))
-    result = run_command(arguments.replace(table_option, "{table_option.cut(' ').0} /dev/null"))
-    expect result.exit_code == 2 and result.stdout == "" and Exec.calls.is_empty()
-    expect result.stderr.starts_with(`spillodds: "/dev/null": `)
-  })
-}
-
-test "a table that's a folder runs nothing, and isn't called a device" {
-  with_tool(() => {
-    add_member("a", prints(dry_output))
-    expect run_command(arguments.replace("--storage s", "--storage in"))
-      == CommandResult { exit_code: 2, stderr: "spillodds: \"in\": it's a folder\n" }
-    expect Exec.calls.is_empty()
-  })
-}
-
 test "an outlook follows the whole report, and its range has the excluded members too" {
   with_tool(() => {
     add_member("a", Script {
@@ -638,20 +593,6 @@ test "a folder that's given again only counts once, however it's spelled, and th
       == "warn: a repeated folder only counts once folder=\"{again}\"\n" + once.stderr
     expect run_command("{reservoir} east {again}").stdout.lines()[1..3]
       == ["east/m   105.001  spill", ""]
-  })
-}
-
-test "a delivery that's still arriving gives no report, but the log is kept" {
-  with_tool(() => {
-    add_member("m1", prints(dry_output, 2s))
-    command = start_command(arguments)
-    scenarios.wait(1s)
-    add_member("m2", prints(spill_output))
-    expect command.wait_for_exit(10s) == 2 and command.stdout() == ""
-    expect command.stderr().lines() == [
-      `info: completed member="m1" levels=2`,
-      `spillodds: the folder "in" changed during the forecast`,
-    ]
   })
 }
 
@@ -950,115 +891,5 @@ test "being suspended changes nothing in the report" (work: Work, pauses: Suspen
     expect command.wait_for_exit(26s) == 1
     lines = command.stdout().lines()
     expect lines[1..lines.size - 4].join("\n") == rows.join("\n")
-  })
-}
-
-// What happens to a table during a forecast. The last two leave its bytes as they were.
-type Edit = one_byte(u8) | cut(u8) | longer | removed | rewritten | undone
-
-fn edit_table(name: Str, change: Edit) {
-  var bytes = copy table_bytes.bytes
-  match change {
-    :one_byte(at) => bytes[Int(at) % bytes.size] = 0xff
-    :cut(at) => bytes.truncate(Int(at) % bytes.size)
-    :longer => bytes.push('\n')
-    :removed => return scenarios.remove_file(name)
-    :rewritten => {}
-    :undone => {
-      write_file(name, "")
-      scenarios.wait(100ms)
-    }
-  }
-
-  write_file(name, bytes)
-}
-
-test "there's a report exactly when both tables end as they began" (
-  storage: Edit,
-  outflow: Edit,
-  when: u8,
-  jobs: u8,
-) {
-  with_tool(() => {
-    add_member("a", prints(dry_output, 1s))
-    add_member("b", prints(spill_output, 1s))
-    add_member("c", prints(dry_output, 24h))
-    command = start_command("{arguments} --timeout 3s --jobs {jobs % 3 + 1}")
-    scenarios.wait(100ms + 10ms * Int(when))
-    edit_table("s", storage)
-    edit_table("o", outflow)
-    code = command.wait_for_exit(10s)
-
-    is_storage_same = storage is :rewritten | :undone
-    is_outflow_same = outflow is :rewritten | :undone
-    if is_storage_same and is_outflow_same {
-      expect code == 1 and command.stdout().contains("50.0% (1 of 2 completed members)")
-    } else {
-      expect code == 2 and command.stdout() == ""
-    }
-
-    expect command.stderr().contains(`"s"`) == not is_storage_same
-    expect command.stderr().contains(`"o"`) == not is_outflow_same
-    expect command.stderr().count("member=") == 3
-  })
-}
-
-// Something that's done in the folder "east" or "west" during a forecast.
-type Name = Int where 0 <= it <= 4
-type Contents = Int where 0 <= it <= 3
-type Deed = write(Contents) | remove
-data Delivered { is_west: Bool, name: Name, deed: Deed }
-type Deliveries = List<Delivered> where it.size <= 5
-
-// Each folder begins with the first two names. The last two aren't members.
-const names: List<Text> = ["a", "b", "c", ".part", "a~"]
-const contents: List<Text> = ["60 1\n5\n", "60 1\n6\n", "60 1\n5\n\n", ""]
-
-fn members_in(folder: Str) -> List<Text?> {
-  names[..3].map(name => scenarios.read_file("{folder}/{name}"))
-}
-
-test "there's a report exactly when each folder's members end as they began" (
-  deliveries: Deliveries,
-  storage: Edit,
-  when: u8,
-  jobs: u8,
-) {
-  with_tool(() => {
-    for folder in ["east", "west"] {
-      add_member("a", prints(spill_output, 1s), folder)
-      add_member("b", prints(dry_output, 3s), folder)
-      for at in 0..2 { write_file("{folder}/{names[at]}", contents[at]) }
-    }
-
-    command_line = "{reservoir} --jobs {jobs % 4 + 1} west east"
-    undisturbed = run_command(command_line)
-    began_with = members_in("west")
-    command = start_command(command_line)
-    scenarios.wait(100ms + 10ms * Int(when))
-    for delivered in deliveries {
-      path = "{if delivered.is_west { "west" } else { "east" }}/{names[delivered.name]}"
-      match delivered.deed {
-        :write(at) => write_file(path, contents[at])
-        :remove => if scenarios.read_file(path) is not none { scenarios.remove_file(path) }
-      }
-    }
-
-    edit_table("s", storage)
-    code = command.wait_for_exit(10s)
-
-    is_storage_same = storage is :rewritten | :undone
-    first_changed = ["west", "east"].first_where(folder => members_in(folder) != began_with)
-    if is_storage_same and first_changed is none {
-      expect code == 0 and command.stdout() == undisturbed.stdout
-    } else {
-      expect code == 2 and command.stdout() == ""
-    }
-
-    expect command.stderr().count("member=") == 4
-    expect command.stderr().contains(`"s"`) == not is_storage_same
-    for folder in ["west", "east"] {
-      expect command.stderr().contains("\"{folder}\"") == (first_changed == folder)
-    }
   })
 }
