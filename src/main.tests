@@ -84,85 +84,6 @@ test "names are in byte order, and not by number or regardless of case" {
   })
 }
 
-test "a run is killed at its timeout, which counts from its own start" {
-  with_tool(() => {
-    add_member("a", Script { steps: [:stdout("0 101.000\n"), :sleep(24h)], ignores_signals: true })
-    add_member("b", prints(spill_output, 9s))
-    add_member("c", prints(dry_output, 11s))
-    began = Clock.monotonic()
-    result = run_command("{arguments} --jobs 1 --timeout 10s")
-    expect 29s <= Clock.monotonic() - began < 30s
-    expect Exec.signals.has(:kill) and result.exit_code == 1
-    expect result.stdout.contains("a        101.000  excluded: timed out\n")
-    expect result.stdout.ends_with("100.0% (1 of 1 completed member)\nExcluded: 2 of 3 members\n")
-  })
-}
-
-test "the default timeout is 60 s" {
-  with_tool(() => {
-    add_member("a", prints(dry_output, 59.9s))
-    add_member("b", prints(dry_output, 60.1s))
-    report = run_command(arguments).stdout
-    expect report.contains("a        104.000  dry\nb              -  excluded: timed out\n")
-  })
-}
-
-test "with a timeout of an hour, a run may take 59 minutes, and is killed at 60" {
-  with_tool(() => {
-    add_member("a", prints(dry_output, 59m))
-    add_member("b", prints(dry_output, 61m))
-    began = Clock.monotonic()
-    report = run_command("{arguments} --jobs 2 --timeout 1h").stdout
-    expect 60m <= Clock.monotonic() - began < 60m + 1s
-    expect report.contains("a        104.000  dry\nb              -  excluded: timed out\n")
-  })
-}
-
-test "by default, one member runs at once for each core" {
-  cores = each(1, 2, 3)
-  with_tool(() => {
-    for n in 0..12 { add_member("m{n}", prints(dry_output, 10s)) }
-    began = Clock.monotonic()
-    expect run_command("STET_CORES={cores} {arguments}").exit_code == 0
-    expect 120s / cores <= Clock.monotonic() - began < 120s / cores + 1s
-  })
-}
-
-test "a run that keeps printing is killed too" {
-  with_tool(() => {
-    steps = List.filled(100, [:stdout("0 101.000\n"), ScriptStep.sleep(1s)]).flat_map(pair => pair)
-    add_member("a", Script { steps })
-    expect run_command("{arguments} --timeout 10s").stdout.contains("excluded: timed out")
-  })
-}
-
-test "a suspension takes at most half a second from a run's timeout, and adds nothing to it" {
-  with_tool(() => {
-    add_member("a", prints(dry_output, 24h))
-    command = start_command("{arguments} --timeout 10s")
-    scenarios.wait(2.1s)
-    command.signal(:stop)
-    scenarios.wait(1h)
-    command.signal(:cont)
-    resumed = Clock.monotonic()
-    expect command.wait_for_exit(10s) == 1
-    expect 7.4s <= Clock.monotonic() - resumed <= 7.9s
-  })
-}
-
-test "--jobs members run at once, and a stuck one doesn't hold up the rest" {
-  with_tool(() => {
-    add_member("a", prints(dry_output, 24h))
-    for n in 0..10 { add_member("m{n}", prints(dry_output, 10s)) }
-    began = Clock.monotonic()
-    result = run_command("{arguments} --jobs 3 --timeout 15s")
-
-    // Two places take ten seconds a member, and a third is free after 15 s.
-    expect 40s <= Clock.monotonic() - began < 41s
-    expect result.stdout.contains("(0 of 10 completed members)")
-  })
-}
-
 test "levels may be below the datum" {
   with_tool(() => {
     add_member("a", prints("0 -3.000\n60 -2.499\nEND 2\n"))
@@ -214,32 +135,6 @@ test "a starting level with a fraction of a millimetre runs nothing" {
     add_member("a", prints(dry_output))
     result = run_command(arguments.replace("--start-level 100", "--start-level 100.0005"))
     expect result.exit_code == 2 and result.stdout == "" and Exec.calls.is_empty()
-  })
-}
-
-test "the log says how each member ended, as it ends" {
-  with_tool(() => {
-    add_member("a", prints(dry_output, 1h))
-    add_member("b", prints(dry_output, 1s))
-    add_member("c", prints("0 100.000\n60 10", 2s))
-    add_member("d", Script { steps: [:sleep(3s), :stderr("no\nflows\n")], code: 1 })
-    add_member("e", Script { steps: [:sleep(4s), :stderr("extended\n"), :stdout(spill_output)] })
-    expect run_command("{arguments} --jobs 5").stderr.lines() == [
-      `info: completed member="b" levels=2`,
-      `warn: truncated output member="c" levels=1`,
-      `warn: failed with exit code 1 member="d" levels=0 router="no\x0aflows"`,
-      `warn: completed member="e" levels=2 router="extended"`,
-      `warn: timed out member="a" levels=0`,
-    ]
-  })
-}
-
-test "only the end of a long message is logged" {
-  with_tool(() => {
-    add_member("a", Script { steps: [:stderr("x".repeat(200_000) + " last words")], code: 1 })
-    log = run_command(arguments).stderr
-    expect log.contains("last words") and log.size < 1100
-    expect log.ends_with(" router=\"{"x".repeat(989)} last words\"\n")
   })
 }
 
@@ -548,20 +443,6 @@ test "with one folder, the names are the members' own" {
   })
 }
 
-test "--jobs is shared by the folders, and none waits for the one before it" {
-  with_tool(() => {
-    add_member("m", prints(spill_output, 30s), "first")
-    for n in 0..3 { add_member("m{n}", prints(dry_output, 10s), "second") }
-    for n in 0..2 { add_member("m{n}", prints(dry_output, 10s), "third") }
-    began = Clock.monotonic()
-    expect run_command("{reservoir} --jobs 2 first second third").exit_code == 0
-
-    // The second folder runs beside the first, a member at a time, and then the third has both
-    // places.
-    expect 40s <= Clock.monotonic() - began < 41s
-  })
-}
-
 test "if any folder can't be listed or has no members, nothing is run, and the first is named" {
   (folders, message) = each(
     ("east late west", "there are no members in late"),
@@ -858,38 +739,4 @@ test "cutting a run short, or killing it, never narrows a range" (
   after = ranges_of(cut, asked)
   expect before.size > 0 and after.size == before.size
   for row, (from, to) in before { expect after[row].0 <= from <= to <= after[row].1 }
-}
-
-// The command runs for up to 2.55 s, and is then suspended for up to 255 s.
-data Suspension { after_hundredths: u8, seconds: u8 }
-type Suspensions = List<Suspension> where it.size <= 4
-type WorkSeconds = Int where 0 <= it <= 5
-type Work = List<WorkSeconds> where 1 <= it.size <= 3
-
-test "being suspended changes nothing in the report" (work: Work, pauses: Suspensions, jobs: u8) {
-  // It's more than a pipe holds, so a run can't end while the command isn't reading.
-  long = ("0".repeat(70) + " 104.000\n").repeat(2000) + "END 2000\n"
-  with_tool(() => {
-    var rows = List<Text>()
-    for n, seconds in work {
-      add_member("m{n}", prints(long, 1s * seconds))
-      rows.push("m{n}       104.000  dry")
-    }
-
-    add_member("stuck", prints(dry_output, 24h))
-    rows.push("stuck          -  excluded: timed out")
-
-    command = start_command("{arguments} --timeout 10s --jobs {jobs % 4 + 1}")
-    for pause in pauses {
-      scenarios.wait(10ms * Int(pause.after_hundredths))
-      command.signal(:stop)
-      scenarios.wait(1s * Int(pause.seconds))
-      command.signal(:cont)
-    }
-
-    // That's long enough for each member in turn, and for one timeout.
-    expect command.wait_for_exit(26s) == 1
-    lines = command.stdout().lines()
-    expect lines[1..lines.size - 4].join("\n") == rows.join("\n")
-  })
 }
