@@ -5,6 +5,7 @@ import exec { Script, ScriptStep }
 import random
 import server/scenarios { CommandResult, run_command, start_command, write_file }
 import ./helpers { dry_output, spill_output }
+import ./scenes/drawn { Asked, Fate, Run, ShortRuns, add_runs, metres, squeezed }
 
 pub const reservoir = "--router pool --storage s --outflow o --start-level 100 --crest 105"
 pub const arguments = "in {reservoir}"
@@ -27,30 +28,6 @@ pub fn add_member(name: Str, script: Script, folder: Str = "in") {
 
 pub fn prints(text: Str, after: Duration = 0s) -> Script {
   Script { steps: [:sleep(after), :stdout(text)] }
-}
-
-test "each member is run once, and reported in order of name, whichever ends first" {
-  with_tool(() => {
-    add_member("b", prints(spill_output, 1s))
-    add_member("a", prints(dry_output, 2s))
-    write_file("in/.hidden", "")
-    result = run_command("{arguments} --jobs 2")
-    expect result.exit_code == 0
-    expect result.stdout == """
-      member  peak (m)  outcome
-      a        104.000  dry
-      b        105.001  spill
-
-      Crest: 105.000 m
-      Spill odds: 50.0% (1 of 2 completed members)
-      Excluded: 0 of 2 members
-
-      """
-    expect Exec.calls == [
-      ["pool", "--", "s", "o", "./in/a", "100.000"],
-      ["pool", "--", "s", "o", "./in/b", "100.000"],
-    ]
-  })
 }
 
 test "an editor's backup isn't a member, even if it's alone" {
@@ -81,14 +58,6 @@ test "names are in byte order, and not by number or regardless of case" {
     for name in ["m9", "a", "m10", "Z"] { add_member(name, prints(dry_output)) }
     rows = run_command(arguments).stdout.lines()
     expect rows[1..5].map(row => row.cut(' ').0) == ["Z", "a", "m10", "m9"]
-  })
-}
-
-test "levels may be below the datum" {
-  with_tool(() => {
-    add_member("a", prints("0 -3.000\n60 -2.499\nEND 2\n"))
-    result = run_command("in --router pool --storage s --outflow o --start-level -3 --crest -2.5")
-    expect result.stdout.contains("-2.499  spill") and Exec.calls[0].last() == "-3.000"
   })
 }
 
@@ -138,79 +107,7 @@ test "a starting level with a fraction of a millimetre runs nothing" {
   })
 }
 
-const extended = "warning: the table was extended\n"
-
-test "a completed member that the router warned about is marked and counted, and no other is" {
-  with_tool(() => {
-    add_member("a", Script { steps: [:stderr(extended), :stdout(dry_output)] })
-    add_member("b", Script {
-      steps: [:stdout("0 102.000\n60 111.250\nEND 2\n"), :stderr(extended)],
-    })
-
-    add_member("c", prints("0 102.000\n60 105.000\nEND 2\n"))
-    add_member("d", Script { steps: [:stderr(extended), :stdout("0 103.000\nEND 1\n")], code: 3 })
-    add_member("e", Script { steps: [:stderr("\n"), :stdout("0 102.000\n60 106.000\nEND 2\n")] })
-    result = run_command(arguments)
-    expect result.exit_code == 1
-    expect result.stdout == """
-      member  peak (m)  outcome
-      a        104.000  dry, with a warning
-      b        111.250  spill, with a warning
-      c        105.000  dry
-      d        103.000  excluded: failed with exit code 3
-      e        106.000  spill
-
-      Crest: 105.000 m
-      Spill odds: 50.0% (2 of 4 completed members)
-      Excluded: 1 of 5 members
-      Warnings: 2 of 4 completed members (see the log)
-
-      """
-  })
-}
-
-test "a warning doesn't change the exit code, and no amount of blank space after it hides it" {
-  blanks = "\n".repeat(each(0, 2000))
-  with_tool(() => {
-    add_member("a", Script { steps: [:stderr(extended + blanks), :stdout(dry_output)] })
-    result = run_command(arguments)
-    expect result.exit_code == 0
-    expect result.stdout == """
-      member  peak (m)  outcome
-      a        104.000  dry, with a warning
-
-      Crest: 105.000 m
-      Spill odds: 0.0% (0 of 1 completed member)
-      Excluded: 0 of 1 member
-      Warnings: 1 of 1 completed member (see the log)
-
-      """
-    expect result.stderr.ends_with(" router=\"warning: the table was extended\"\n")
-  })
-}
-
-test "the summary counts the excluded members that were already above the crest" {
-  with_tool(() => {
-    add_member("a", prints(dry_output))
-    add_member("b", prints("0 102.000\n60 105.001\n"))
-    add_member("c", prints("0 102.000\n60 105.000\n"))
-    add_member("d", Script { steps: [:stderr(extended), :stdout("0 107.000\nEND 1\n")], code: 1 })
-    result = run_command(arguments)
-    expect result.exit_code == 1
-    expect result.stdout == """
-      member  peak (m)  outcome
-      a        104.000  dry
-      b        105.001  excluded: truncated output, already above the crest
-      c        105.000  excluded: truncated output
-      d        107.000  excluded: failed with exit code 1, already above the crest
-
-      Crest: 105.000 m
-      Spill odds: 0.0% (0 of 1 completed member)
-      Excluded: 3 of 4 members, 2 already above the crest
-
-      """
-  })
-}
+pub const extended = "warning: the table was extended\n"
 
 test "an outlook follows the whole report, and its range has the excluded members too" {
   with_tool(() => {
@@ -483,131 +380,6 @@ test "giving no folder is refused" {
     expect result.exit_code == 2 and result.stdout == "" and Exec.calls.is_empty()
     expect result.stderr.contains("MEMBERS")
   })
-}
-
-type Offset = Int where -3 <= it <= 1  // Millimetres from the crest.
-
-fn metres(offset: Int) -> Text {
-  "{(105_000 + offset) / 1000}.{((105_000 + offset) % 1000).zero_pad(3)}"
-}
-
-// A line with a level. Its time is on the hour, or a second to either side.
-data Line { hour: NearHour, slip: Slip, offset: Offset }
-type NearHour = Int where 0 <= it <= 3
-type Slip = Int where -1 <= it <= 1
-
-fn Line.time(self) -> Int { max(@hour * 3600 + @slip, 0) }
-
-// What a run writes to its standard error, before or after its levels.
-data Remark { is_blank: Bool, is_long: Bool, is_late: Bool }
-
-fn Remark.text(self) -> Text {
-  (if @is_blank { " \t\r\n" } else { "look" }).repeat(if @is_long { 300 } else { 1 })
-}
-
-// All that the router does with one member. The lines' times come in any order.
-data Run { lines: Lines, fate: Fate, seconds: u8, remarks: Remarks }
-type Lines = List<Line> where it.size >= 1
-type Fate = finishes | hangs | fails_at_end | stops_early(u8)
-type Remarks = List<Remark> where it.size <= 3
-
-fn Run.text(self) -> Text {
-  var text = ""
-  for line in @lines { text.add("{line.time()} {metres(line.offset)}\n") }
-  text.add("END {@lines.size}\n")
-  if @fate is :stops_early(at) { text.truncate(Int(at) % text.size) }
-  text
-}
-
-// The lines that it prints in full.
-fn Run.seen(self) -> List<Line> { @lines.first_items(@text().count("\n")) }
-
-// Half of the text comes at once and half after the pause, so that runs' chunks are interleaved.
-fn Run.script(self, pause: Duration) -> Script {
-  text = @text()
-  half = text.size / 2
-  var steps: List<ScriptStep> = [:stdout(text[..half]), :sleep(pause), :stdout(text[half..])]
-  for remark in @remarks {
-    steps.insert(if remark.is_late { steps.size } else { 0 }, :stderr(remark.text()))
-  }
-
-  if @fate is :hangs { steps.push(:sleep(1h)) }
-  Script { steps, code: if @fate is :fails_at_end { 1 } else { 0 } }
-}
-
-// A table's row, with just one space between its words.
-fn squeezed(row: Str) -> Text { row.words().list().join(" ") }
-
-type Ensemble = List<Run> where 1 <= it.size <= 8
-
-// The model works from the drawn numbers, and calls nothing of the program's.
-test "the report matches a model, for runs that overlap in any way" (ensemble: Ensemble, jobs: u8) {
-  with_tool(() => {
-    var rows = List<Text>(), spilling = 0, completed = 0, warned = 0
-    for n, run in ensemble {
-      add_member("m{n}", run.script(pause: 1s * Int(run.seconds)))
-
-      peak = run.seen().map(line => line.offset).max()
-      spills = peak is some(top) and top > 0
-      warning = if spills { ", already above the crest" } else { "" }
-      has_message = run.remarks.any(remark => not remark.is_blank)
-      mark = if has_message { ", with a warning" } else { "" }
-      outcome = match run.fate {
-        :finishes => if spills { "spill{mark}" } else { "dry{mark}" }
-        :hangs => "excluded: timed out{warning}"
-        :fails_at_end => "excluded: failed with exit code 1{warning}"
-        :stops_early(_) => "excluded: truncated output{warning}"
-      }
-
-      rows.push("m{n} {peak.map(top => metres(top)) else "-"} {outcome}")
-      if run.fate is :finishes { completed += 1 }
-      if run.fate is :finishes and spills { spilling += 1 }
-      if run.fate is :finishes and has_message { warned += 1 }
-    }
-
-    result = run_command("{arguments} --timeout 5m --jobs {jobs % 8 + 1}")
-    lines = result.stdout.lines()
-    noun = if completed == 1 { "member" } else { "members" }
-    warnings = lines[rows.size + 5..].join("\n")
-    expect lines[1..=rows.size].map(line => squeezed(line)) == rows
-    expect warnings
-      == if warned == 0 {
-        ""
-      } else {
-        "Warnings: {warned} of {completed} completed {noun} (see the log)"
-      }
-
-    expect result.stderr.lines().count(line => line.contains("completed") and line.contains("look"))
-      == warned
-    expect result.stdout.contains("({spilling} of {completed} completed")
-    expect result.stdout.contains("Excluded: {ensemble.size - completed} of {ensemble.size} ")
-    above = rows.count(row => row.ends_with("already above the crest"))
-    expect lines[rows.size + 4].cut(',').1
-      == if above > 0 { " {above} already above the crest" } else { none }
-    expect result.exit_code == if completed == ensemble.size { 0 } else { 1 }
-    expect Exec.calls.size == ensemble.size
-  })
-}
-
-// With few runs and few lines, a single line often decides a row of the outlook.
-type ShortRun = Run where it.lines.size <= 6
-type ShortRuns = List<ShortRun> where 1 <= it.size <= 5
-
-// Each takes under 5 s unless it hangs. No two end together, so the log has one order. Each goes in
-// the folder at its position in `folders`, or else in "in".
-fn add_runs(runs: [Run], folders: [Text] = []) {
-  for n, run in runs {
-    pause = 1s * Int(run.seconds % 4) + 100ms * n
-    add_member("m{n}", run.script(pause), folders.get(n) else "in")
-  }
-}
-
-// The levels and the hours of an outlook.
-data Asked { offsets: List<Offset>, hours: List<NearHour> }
-
-fn Asked.options(self) -> Text {
-  levels = ([0] + @offsets.map(offset => Int(offset))).map(offset => metres(offset)).join(",")
-  "--levels {levels}" + @hours.map(hour => " --hours {hour}").join("")
 }
 
 // The model keeps every line, and follows README.md's definitions of "above" and "clear". A time or
