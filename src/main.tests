@@ -44,6 +44,17 @@ test "there's no report without members, or without a router" {
   })
 }
 
+test "a router that doesn't exist is named, and there's no report" {
+  with_tool(() => {
+    add_member("a", prints(dry_output))
+    Exec.only_scripts = true
+    expect run_command(arguments.replace("pool", "./absent")) == CommandResult {
+      exit_code: 2,
+      stderr: "spillodds: can't run ./absent: no such file or folder\n",
+    }
+  })
+}
+
 test "if the router can't be started for one member, there's no report, but the log is kept" {
   with_tool(() => {
     add_member("a", prints(dry_output, 24h))

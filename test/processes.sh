@@ -51,6 +51,25 @@ head -n "$(wc -l < report)" out | diff report -
 expect_text out '1.500     end  1 of 1  100.0%  66.7% to 100.0%'
 expect_text out 'Earliest above 1.500 m: endless (excluded), after 0:00:00'
 
+# A run that has printed all of its output still has to end in time.
+mkdir late
+echo 'echo 0 1.000; echo 3600 5.001; sleep 60' > late/a
+echo 'echo 0 1.000; echo 3600 4.000; echo END 2; sleep 60' > late/b
+echo 'echo 0 1.000; kill -KILL $$' > late/c
+echo 'echo 0 1.000; echo 3600 4.000; echo END 2' > late/d
+expect_exit 1 "$PROGRAM" $options --jobs 4 --timeout 3s late
+expect_all out \
+  'member  peak (m)  outcome' \
+  'a          5.001  excluded: timed out, already above the crest' \
+  'b          4.000  excluded: timed out' \
+  'c          1.000  excluded: killed by signal 9' \
+  'd          4.000  dry' \
+  '' \
+  'Crest: 5.000 m' \
+  'Spill odds: 0.0% (0 of 1 completed member)' \
+  'Excluded: 3 of 4 members, 1 already above the crest'
+expect_text err 'warn: timed out member="b" levels=2'
+
 # If the command itself is stopped, it prints no report and leaves no run behind.
 rm sleeper
 mkdir one

@@ -116,6 +116,23 @@ test "a delivery that's still arriving gives no report, but the log is kept" {
   })
 }
 
+test "a changed table and a renamed member are both told of, the table first" {
+  with_tool(() => {
+    add_member("m1", prints(spill_output))
+    add_member("m2", prints(dry_output, 2s))
+    command = start_command("{arguments} --jobs 1")
+    scenarios.wait(1s)
+    write_file("o", table_bytes + "120 900\n")
+    scenarios.remove_file("in/m1")
+    write_file("in/m0", "")
+    expect command.wait_for_exit(10s) == 2 and command.stdout() == ""
+    expect command.stderr().lines()[2..] == [
+      `spillodds: the table "o" changed during the forecast`,
+      `spillodds: the folder "in" changed during the forecast`,
+    ]
+  })
+}
+
 // Something that's done in the folder "east" or "west" during a forecast.
 type Name = Int where 0 <= it <= 4
 type Contents = Int where 0 <= it <= 3

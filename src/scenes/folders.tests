@@ -200,6 +200,43 @@ test "a folder that's given again only counts once, however it's spelled, and th
   })
 }
 
+test "a repeat that comes last leaves the report as it was" {
+  with_tool(() => {
+    add_member("m1", prints(hourly(["106.000"])), "east")
+    for name in ["m1", "m2"] { add_member(name, prints(hourly(["104.000"])), "west") }
+    result = run_command("{reservoir} east west ./east/")
+    expect result.exit_code == 0 and result.stderr.contains("repeated")
+    expect result.stdout == """
+      member   peak (m)  outcome
+      east/m1   106.000  spill
+      west/m1   104.000  dry
+      west/m2   104.000  dry
+
+      Crest: 105.000 m
+      Spill odds: 33.3% (1 of 3 completed members)
+      Excluded: 0 of 3 members
+
+      """
+  })
+}
+
+test "names begin with their folder even if the only other one is a repeat" {
+  with_tool(() => {
+    add_member("m1", prints(hourly(["106.000"])), "east/")
+    result = run_command("{reservoir} east/ east")
+    expect result.exit_code == 0 and result.stderr.contains("repeated")
+    expect result.stdout == """
+      member   peak (m)  outcome
+      east/m1   106.000  spill
+
+      Crest: 105.000 m
+      Spill odds: 100.0% (1 of 1 completed member)
+      Excluded: 0 of 1 member
+
+      """
+  })
+}
+
 // The summary and the outlook's table, which come after the rows and before the Earliest lines.
 fn totals_in(printed: Str) -> Text { printed.split_text("\n\n").list()[1..3].join("\n\n") }
 

@@ -92,6 +92,34 @@ test "if no member completed, an outlook's odds are unknown, but it still has a 
   })
 }
 
+test "an hour may begin with a zero, and a run's times may repeat or be of any size" {
+  with_tool(() => {
+    add_member("a", prints("0 102.000\n43200 106.000\n43200 104.000\nEND 3\n"))
+    add_member("b", prints("0 102.000\n43200 103.000\n36000000000000000000000061 108.000\nEND 3\n"))
+    result = run_command("{arguments} --levels 107 --hours 012")
+    expect result.exit_code == 0
+    expect result.stdout == """
+      member  peak (m)  outcome
+      a        106.000  spill
+      b        108.000  spill
+
+      Crest: 105.000 m
+      Spill odds: 100.0% (2 of 2 completed members)
+      Excluded: 0 of 2 members
+
+      level (m)  by (h)   above    odds  range over all members
+        105.000      12  1 of 2   50.0%  50.0% to 50.0%
+        105.000     end  2 of 2  100.0%  100.0% to 100.0%
+        107.000      12  0 of 2    0.0%  0.0% to 0.0%
+        107.000     end  1 of 2   50.0%  50.0% to 50.0%
+
+      Earliest above 105.000 m: a, after 12:00:00
+      Earliest above 107.000 m: b, after 10000000000000000000000:01:01
+
+      """
+  })
+}
+
 test "an empty or bad item runs nothing, and the message names its option" {
   (option, list) = each(
     ("--hours", "12,1.5"),

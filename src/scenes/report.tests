@@ -39,6 +39,56 @@ test "levels may be below the datum" {
   })
 }
 
+test "below the datum too, a peak has to be above the crest, and may be the starting level" {
+  with_tool(() => {
+    for (name, level) in [("m9", "-2.499"), ("m10", "-2.500"), ("a", "-3.250"), ("Z", "-0.001")] {
+      add_member(name, prints("0 -3.000\n3600 {level}\nEND 2\n"))
+    }
+
+    result = run_command("in --router pool --storage s --outflow o --start-level -3 --crest -2.5")
+    expect result.exit_code == 0
+    expect result.stdout == """
+      member  peak (m)  outcome
+      Z         -0.001  spill
+      a         -3.000  dry
+      m10       -2.500  dry
+      m9        -2.499  spill
+
+      Crest: -2.500 m
+      Spill odds: 50.0% (2 of 4 completed members)
+      Excluded: 0 of 4 members
+
+      """
+  })
+}
+
+test "a line may be spelled oddly, but one that's too long, inexact or misplaced is garbled" {
+  with_tool(() => {
+    add_member("a", prints("0".repeat(72) + " 106.000\nEND 1\n"))
+    add_member("b", prints("0".repeat(73) + " 106.000\nEND 1\n"))
+    add_member("c", prints("0 +1\n3600 1e2\nEND 2\n"))
+    add_member("d", prints("0 102.000\n3600 105.0005\nEND 2\n"))
+    add_member("e", prints("0 102.000\n3600 104.000\nEND 2\n7200 107.000\n"))
+    add_member("f", prints("0 102.000\nEND 2\n"))
+    result = run_command(arguments)
+    expect result.exit_code == 1
+    expect result.stdout == """
+      member  peak (m)  outcome
+      a        106.000  spill
+      b              -  excluded: garbled output
+      c        100.000  dry
+      d        102.000  excluded: garbled output
+      e        107.000  excluded: garbled output, already above the crest
+      f        102.000  excluded: garbled output
+
+      Crest: 105.000 m
+      Spill odds: 50.0% (1 of 2 completed members)
+      Excluded: 4 of 6 members, 1 already above the crest
+
+      """
+  })
+}
+
 test "a completed member that the router warned about is marked and counted, and no other is" {
   with_tool(() => {
     add_member("a", Script { steps: [:stderr(extended), :stdout(dry_output)] })
