@@ -2,7 +2,7 @@
 // would mix two deliveries in one forecast, or leave out the members that arrived late.
 import io
 import sha256 { Sha256 }
-import ./ensemble { Folder, NoMembers }
+import ./ensemble { Folder, NoMembers, hydrograph_path }
 
 // It stands for a hydrograph's bytes, which may be too many to keep.
 type Digest = [u8; 32]
@@ -13,7 +13,7 @@ pub type Delivery { pub readonly folder: Folder, digests: List<Digest?> }
 pub fn Delivery.read(folder: Folder) -> Delivery {
   // Each member has the digest of its own file.
   claim before digest_of(path) {
-    identical(path, path_of(folder, folder.file_names[digest_of.calls.size]))
+    identical(path, path_to_read(folder, folder.file_names[digest_of.calls.size]))
   }
 
   claim if succeeds {
@@ -23,13 +23,12 @@ pub fn Delivery.read(folder: Folder) -> Delivery {
       and every at, digest in result.digests { digest_of.calls[at].result == some(digest) }
   }
 
-  Delivery { folder, digests: folder.file_names.map(name => digest_of(path_of(folder, name))) }
+  Delivery { folder, digests: folder.file_names.map(name => digest_of(path_to_read(folder, name))) }
 }
 
 // A member may be a link to anywhere, and the router follows it.
-fn path_of(folder: Folder, name: Str) -> Path {
-  path: Path = "{folder.given.path()}/{name}"
-  path.any_links()
+fn path_to_read(folder: Folder, name: Str) -> Path {
+  hydrograph_path(folder.given.path(), name).any_links()
 }
 
 pub fn read_all(folders: [Folder]) -> List<Delivery> {

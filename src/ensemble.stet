@@ -5,6 +5,10 @@ import io
 // A member that's yet to be run: its name in the report and the log, and where its hydrograph is.
 pub data Inflow { name: Text, folder: Path, file_name: Text }
 
+// Where a member's hydrograph is. Its run and the check for changes both get the path from here, so
+// the file that's checked is the one that's routed.
+pub fn hydrograph_path(folder: Path, file_name: Str) -> Path { "{folder}/{file_name}" }
+
 // The members come from `folders`. `repeats` has each folder that had already been given, under any
 // name, as it was written.
 pub data Ensemble { inflows: List<Inflow>, folders: List<Folder>, repeats: List<Text> }

@@ -5,7 +5,7 @@ import exec { any_argument }
 import logging
 import system { LogField, LogRecord }
 import tasks
-import ./ensemble { Inflow }
+import ./ensemble { Inflow, hydrograph_path }
 import ./message { Message }
 import ./odds { Ending, Member }
 import ./output { Level, Output }
@@ -170,7 +170,7 @@ fn start(edit routers: Children<Size>, key: Size, plan: Plan, inflow: Inflow) {
   claim exec.start.calls.size == 1 and Children.add.calls.size == 1
   claim before Children<Size>.add(key: added) { added == key }
 
-  hydrograph: Path = "{inflow.folder}/{inflow.file_name}"
+  hydrograph = hydrograph_path(inflow.folder, inflow.file_name)
 
   // Without the `--`, a starting level below the datum would be refused as an option.
   command: Command = "{plan.router.setting()} -- {any_argument(plan.storage)} {any_argument(plan.outflow)} {any_argument(hydrograph)} {plan.start_level}"
