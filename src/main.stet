@@ -6,15 +6,15 @@ import exec
 import io
 import logging
 import ./backlog { Backlog }
-import ./delivery
 import ./ensemble
+import ./inputs { Inputs }
 import ./odds { is_completed }
 import ./outlook
 import ./output { Level }
 import ./query { Hours, Levels, Query }
 import ./report
 import ./runner { Jobs, Timeout }
-import ./tables { Table }
+import ./tables
 
 type Folders = List<cli.File> where it.size > 0
 
@@ -47,14 +47,6 @@ const no_report: u8 = 2
 
 data InputsChanged { changes: List<LogLine> }
 
-// Both tables were read and then read again, and each had the same bytes as before.
-spec fn are_tables_unchanged() -> Bool {
-  reads = io.read.calls
-  Table.read never failed and reads.size == 4 and every at in 0..2 {
-    reads[at].result is some(first) and reads[at + 2].result is some(again) and again == first
-  }
-}
-
 // Only a plain file is sure to come to an end, so nothing that's seen to be anything else is read.
 spec fn may_read(path: Path) -> Bool {
   last io.stat(seen) returned stat
@@ -65,6 +57,8 @@ spec fn may_read(path: Path) -> Bool {
 claim before io.read(path, _) { may_read(path) }
 claim before io.open(path) { may_read(path) }
 
+// The command changes no file, and has no other way to read one, so the two rules above cover all
+// that it reads. `exec.start` is listed for the router, which opens its files for itself.
 claim never uses files except [
   io.stat,
   io.list_names,
@@ -73,6 +67,9 @@ claim never uses files except [
   io.File.read_with,
   exec.start,
 ]
+
+// Only a table is read whole. A hydrograph may be too large for that.
+claim never uses io.read except [tables.Table.read]
 
 fn run(options: Options) -> u8 {
   // The runs are of all the members that are listed, with the options that were given.
@@ -90,37 +87,24 @@ fn run(options: Options) -> u8 {
 
   claim if fails ensemble.NoMembers(_) { ensemble.list failed _ }
 
-  // The tables are read before the first run and after the last, and the report depends on that.
-  claim before runner.run_all(_, _) { io.read.calls.size == 2 and io.read never failed }
-  claim before io.read(_, _) { io.read.calls.size < 2 or runner.run_all returned _ }
-  claim before io.read(path, _) {
-    if Table.read never failed {
-      identical(
-        path,
-        if io.read.calls.size % 2 == 0 { options.storage.path() } else { options.outflow.path() },
-      )
-    }
+  // The tables and the listed folders are read before the first run, and compared after the last.
+  claim Inputs.read.calls.size <= 1 and Inputs.changes.calls.size <= 1
+  claim never uses tables.Table.read except [Inputs.read, Inputs.changes]
+  claim before Inputs.read(storage, outflow, folders) {
+    identical(storage, options.storage.path())
+      and identical(outflow, options.outflow.path())
+      and last ensemble.list returned listed
+      and identical(folders, listed.folders)
   }
 
-  // So are the members of the folders that were listed.
-  claim delivery.read_all.calls.size <= 1 and delivery.first_change.calls.size <= 1
-  claim before delivery.read_all(folders) {
-    last ensemble.list returned listed and identical(folders, listed.folders)
+  claim before runner.run_all(_, _) { Inputs.read returned _ }
+  claim before Inputs.changes(inputs) {
+    runner.run_all returned _ and last Inputs.read returned read and identical(read, inputs)
   }
 
-  claim before runner.run_all(_, _) { delivery.read_all returned _ }
-  claim before delivery.first_change(deliveries) {
-    runner.run_all returned _
-      and last delivery.read_all returned read
-      and identical(read, deliveries)
-  }
-
-  claim before io.write_stdout(_) {
-    are_tables_unchanged() and delivery.first_change returned none
-  }
-
+  claim before io.write_stdout(_) { last Inputs.changes returned changes and changes.is_empty() }
   claim if fails InputsChanged(_) {
-    not are_tables_unchanged() or delivery.first_change returned some(_)
+    last Inputs.changes returned changes and not changes.is_empty()
   }
 
   // What's printed is the report of those runs, against the crest that was given, and then their
@@ -159,9 +143,7 @@ fn run(options: Options) -> u8 {
     query: Frozen.of(Query.new(options.crest, options.levels, options.hours)),
   }
 
-  storage = Table.read(plan.storage)
-  outflow = Table.read(plan.outflow)
-  deliveries = delivery.read_all(found.folders)
+  inputs = Inputs.read(plan.storage, plan.outflow, found.folders)
   var log = Backlog.new()
   members = with Log = edit log {
     for folder in found.repeats {
@@ -175,9 +157,7 @@ fn run(options: Options) -> u8 {
   }
 
   // The log's reader may take any time to finish, so look at the tables and folders first.
-  changes = [storage.change(), outflow.change(), delivery.first_change(deliveries)].filter_map(
-    change => change
-  )
+  changes = inputs.changes()
   log.finish()
   if not changes.is_empty() { fail InputsChanged { changes } }
 
