@@ -159,8 +159,9 @@ static double indication(const struct reservoir *r, double level)
     return 2 * value_at(r->storage, level) / r->step + value_at(r->outflow, level);
 }
 
-/* Finds the level with this indication, by bisection. An empty reservoir stays at the bottom of
- * its storage table, since it can't release water that it doesn't have. */
+/* Finds the level with this indication, by bisection. A level that would be below the storage table
+ * is held at its first row. If that row has no storage, the reservoir has just run dry. Otherwise
+ * holding it there makes up water. */
 static double level_for(const struct reservoir *r, double target)
 {
     double low = r->storage.rows[0].level, high = top_of(r->storage);
@@ -184,13 +185,30 @@ static int is_below_table(const struct reservoir *r, double target)
     return least - target > indication(r, bottom + 1e-10) - least;
 }
 
-/* The method overshoots where a step is more than twice the reservoir's response time, dS/dO.
- * The margin keeps rounding errors from deciding a step that's exactly twice that. */
-static int may_overshoot(const struct reservoir *r, double from, double to)
+/* The levels that one step begins and ends at, and whether the second was held at the storage
+ * table's first row. */
+struct move { double from, to; int fell_below; };
+
+static struct move take_step(const struct reservoir *r, double level, double inflow,
+                             double next_inflow)
 {
-    double stored = fabs(value_at(r->storage, to) - value_at(r->storage, from));
-    double released = fabs(value_at(r->outflow, to) - value_at(r->outflow, from));
-    return fabs(to - from) >= 0.001 && released * r->step > 2 * stored * (1 + 1e-9);
+    double carried = 2 * value_at(r->storage, level) / r->step - value_at(r->outflow, level);
+    double target = inflow + next_inflow + carried;
+    struct move move;
+    move.from = level;
+    move.to = level_for(r, target);
+    move.fell_below = is_below_table(r, target);
+    return move;
+}
+
+/* A step is too long if it's over twice the reservoir's response time, dS/dO, since the method then
+ * overshoots. That can't be seen in a move of under a millimetre. The margin keeps rounding errors
+ * from deciding a step that's exactly twice that time. */
+static int is_too_long(const struct reservoir *r, struct move move)
+{
+    double stored = fabs(value_at(r->storage, move.to) - value_at(r->storage, move.from));
+    double released = fabs(value_at(r->outflow, move.to) - value_at(r->outflow, move.from));
+    return fabs(move.to - move.from) >= 0.001 && released * r->step > 2 * stored * (1 + 1e-9);
 }
 
 static double in_millimetres(double level) { return floor(level * 1000 + 0.5); }
@@ -202,66 +220,112 @@ static void print_level(double seconds, double level)
     printf("%.0f %.3f\n", seconds, millimetres / 1000);
 }
 
-static double read_flow(struct input *in)
+/* All that the warnings need to know of the steps so far. */
+struct history {
+    double peak;
+    double too_long_top; /* the highest level that a step that's too long began or ended at */
+    int fell_below;
+    struct move last;    /* before the first step, a move that goes nowhere */
+};
+
+static struct history begin_history(double level)
 {
-    double flow;
-    if (!read_numbers(in, &flow, 1)) reject(in, "there are fewer flows than the first line says");
-    /* Gauge records often write -999 for a missing value, which would drain the reservoir. */
-    if (flow < 0) reject(in, "the flow is negative");
-    return flow;
+    struct history history;
+    history.peak = history.last.from = history.last.to = level;
+    history.too_long_top = -HUGE_VAL;
+    history.fell_below = history.last.fell_below = 0;
+    return history;
 }
+
+static void record(struct history *history, const struct reservoir *r, struct move move)
+{
+    double top = move.from > move.to ? move.from : move.to;
+    if (top > history->peak) history->peak = top;
+    if (top > history->too_long_top && is_too_long(r, move)) history->too_long_top = top;
+    if (move.fell_below) history->fell_below = 1;
+    history->last = move;
+}
+
+static void warn(const char *message) { fprintf(stderr, "levelpool: warning: %s\n", message); }
+
+static void give_warnings(const struct history *history, const struct reservoir *r)
+{
+    struct move last = history->last;
+
+    if (history->peak > top_of(r->storage) || history->peak > top_of(r->outflow))
+        warn("the level rose above a table, which was extended");
+
+    /* A first row with no storage is an empty reservoir. Holding any other makes up water. */
+    if (history->fell_below && r->storage.rows[0].value > 0)
+        warn("the level fell below the storage table, and was held at its first row");
+
+    /* Away from the peak, as when a dam drains nearly empty, this isn't worth a warning. */
+    if (in_millimetres(history->too_long_top) == in_millimetres(history->peak))
+        warn("the step is too long, so levels may overshoot");
+
+    /* If the step is too long, a nearly empty dam's level bounces, and that isn't a flood. */
+    if (in_millimetres(last.to) > in_millimetres(last.from) && !is_too_long(r, last))
+        warn("the level is still rising at the end");
+}
+
+/* Its flows are read one at a time, so it may be of any length. */
+struct hydrograph { struct input in; double step, count; };
 
 static int is_count(double x) { return 1 <= x && x <= MAX_EXACT && x == floor(x); }
 
-static void route(struct reservoir *r, const char *hydrograph, double level)
+static struct hydrograph open_hydrograph(const char *name)
 {
-    struct input in = open_input(hydrograph);
-    double header[2], count, done, inflow, peak = level;
-    double long_step_top = -HUGE_VAL; /* the highest level that a long step began or ended at */
-    int fell_below = 0, is_rising = 0;
+    struct hydrograph flows;
+    double header[2];
+    flows.in = open_input(name);
+    if (!read_numbers(&flows.in, header, 2) || !is_count(header[0]) || !is_count(header[1]))
+        reject(&flows.in, "expected the step in whole seconds, and the number of flows");
+    flows.step = header[0];
+    flows.count = header[1];
+    return flows;
+}
 
-    if (!read_numbers(&in, header, 2) || !is_count(header[0]) || !is_count(header[1]))
-        reject(&in, "expected the step in whole seconds, and the number of flows");
-    r->step = header[0];
-    count = header[1];
+static double read_flow(struct hydrograph *flows)
+{
+    double flow;
+    if (!read_numbers(&flows->in, &flow, 1))
+        reject(&flows->in, "there are fewer flows than the first line says");
+    /* Gauge records often write -999 for a missing value, which would drain the reservoir. */
+    if (flow < 0) reject(&flows->in, "the flow is negative");
+    return flow;
+}
 
-    inflow = read_flow(&in);
+static void close_hydrograph(struct hydrograph *flows)
+{
+    double flow;
+    if (read_numbers(&flows->in, &flow, 1))
+        reject(&flows->in, "there are more flows than the first line says");
+    fclose(flows->in.file);
+}
+
+/* Prints the level at the time of each flow. */
+static struct history route(const struct reservoir *r, struct hydrograph *flows, double start)
+{
+    struct history history = begin_history(start);
+    double done, level = start, inflow = read_flow(flows);
+
     print_level(0, level);
-    for (done = 1; done < count; done++) {
-        double next_inflow = read_flow(&in);
-        double carried = 2 * value_at(r->storage, level) / r->step - value_at(r->outflow, level);
-        double target = inflow + next_inflow + carried;
-        double next_level = level_for(r, target);
-        double top = level > next_level ? level : next_level;
-        if (top > long_step_top && may_overshoot(r, level, next_level)) long_step_top = top;
-        if (is_below_table(r, target)) fell_below = 1;
-        /* With long steps, a nearly empty dam's level bounces, and that isn't a flood. */
-        if (done == count - 1 && in_millimetres(next_level) > in_millimetres(level))
-            is_rising = !may_overshoot(r, level, next_level);
+    for (done = 1; done < flows->count; done++) {
+        double next_inflow = read_flow(flows);
+        struct move move = take_step(r, level, inflow, next_inflow);
+        record(&history, r, move);
         inflow = next_inflow;
-        level = next_level;
-        if (level > peak) peak = level;
+        level = move.to;
         print_level(done * r->step, level);
     }
-    if (read_numbers(&in, &inflow, 1)) reject(&in, "there are more flows than the first line says");
-    fclose(in.file);
-
-    if (peak > top_of(r->storage) || peak > top_of(r->outflow))
-        fputs("levelpool: warning: the level rose above a table, which was extended\n", stderr);
-    /* A first row with no storage is an empty reservoir. Holding any other makes up water. */
-    if (fell_below && r->storage.rows[0].value > 0)
-        fputs("levelpool: warning: the level fell below the storage table, "
-              "and was held at its first row\n", stderr);
-    /* A long step away from the peak, as when a dam drains nearly empty, isn't worth a warning. */
-    if (in_millimetres(long_step_top) == in_millimetres(peak))
-        fputs("levelpool: warning: the step is too long, so levels may overshoot\n", stderr);
-    if (is_rising) fputs("levelpool: warning: the level is still rising at the end\n", stderr);
-    printf("END %.0f\n", count);
+    return history;
 }
 
 int main(int argc, char **argv)
 {
     struct reservoir r;
+    struct hydrograph flows;
+    struct history history;
     double start, bottom;
 
     /* Otherwise a run that's killed would lose its latest levels, which may be its peak. */
@@ -283,7 +347,13 @@ int main(int argc, char **argv)
     if (start < bottom || start > top_of(r.storage))
         die("the starting level is outside the storage table");
 
-    route(&r, argv[3], start);
+    flows = open_hydrograph(argv[3]);
+    r.step = flows.step;
+    history = route(&r, &flows, start);
+    close_hydrograph(&flows);
+    give_warnings(&history, &r);
+    printf("END %.0f\n", flows.count);
+
     free(r.storage.rows);
     free(r.outflow.rows);
     if (fflush(stdout) != 0 || ferror(stdout)) die("the output couldn't be written");
