@@ -2,17 +2,8 @@
 # Changes the example's members on a real disk, partway through a forecast.
 set -eu
 . "$(dirname "$0")/helpers.sh"
-build_router
-cp -R "$project/example/." .
+set_up_example
 cp storage.txt original
-
-# The router runs the file `change` before the third member. It doesn't wait on a pipe.
-cat > router <<'END'
-#!/bin/sh
-case $4 in *m3.txt) . ./change; esac
-test -f "$4" && exec ./levelpool "$@"
-END
-chmod +x router
 
 # `latest` is a link to `cycle`, which has the example's members. The last is a link to a file
 # elsewhere.
@@ -24,15 +15,6 @@ deliver() {
   mv cycle/m5.txt far
   ln -s ../far cycle/m5.txt
   ln -s cycle latest
-}
-
-# forecast CODE CHANGE FOLDER...
-forecast() {
-  code=$1
-  echo "$2" > change
-  shift 2
-  expect_exit "$code" timeout 60 "$PROGRAM" --router ./router --storage storage.txt \
-    --outflow outflow.txt --start-level 102 --crest 105 --jobs 1 "$@"
 }
 
 # expect_refusal MESSAGE...: there's no report, and these follow the log of the runs.
@@ -54,12 +36,12 @@ for change in 'cp cycle/m1.txt cycle/m6.txt' 'cp cycle/m1.txt cycle/m4.txt' \
   'echo >> far' 'rm far' 'ln -sf ../next/m1.txt cycle/m5.txt' \
   'cp next/m1.txt next/m2.txt; ln -sfn next latest'; do
   deliver
-  forecast 2 "$change" latest
+  expect_exit 2 forecast_with_change "$change" latest
   expect_refusal "$(changed latest)"
 done
 
 deliver
-forecast 2 'rm latest' latest/
+expect_exit 2 forecast_with_change 'rm latest' latest/
 expect_refusal 'a folder can no longer be read: "latest/": no such file or folder'
 
 # Only the members' names and bytes count.
@@ -67,19 +49,20 @@ for change in 'touch cycle/* far' 'cp next/m1.txt cycle/.part; mv cycle/.part cy
   'cp cycle/m1.txt cycle/m1.txt~; echo > cycle/.lock' 'ln -sfn next latest' \
   'ln -sf ../next/m5.txt cycle/m5.txt' 'mv next/m5.txt cycle'; do
   deliver
-  forecast 0 "$change" latest
+  expect_exit 0 forecast_with_change "$change" latest
   expect_text out 'Spill odds: 80.0% (4 of 5 completed members)'
 done
 
 # The first folder that differs is named as it was written, after any table.
 deliver
-forecast 2 'echo >> far; echo >> next/m1.txt; echo >> storage.txt' earlier ./latest// next
+expect_exit 2 forecast_with_change 'echo >> far; echo >> next/m1.txt; echo >> storage.txt' \
+  earlier ./latest// next
 expect_refusal 'the table "storage.txt" changed during the forecast' "$(changed ./latest//)"
 
 # A repeat gave no members, so it doesn't matter what becomes of it.
 for change in 'ln -sfn earlier latest' 'rm latest'; do
   deliver
-  forecast 0 "$change" cycle latest
+  expect_exit 0 forecast_with_change "$change" cycle latest
   expect_text out 'Spill odds: 80.0% (4 of 5 completed members)'
 done
 
@@ -90,14 +73,15 @@ mkfifo cycle/pipe
 ln -s /dev/zero cycle/zero
 ln -s nowhere cycle/broken
 ln -s loop cycle/loop
-forecast 1 'echo > cycle/sub/note; rm cycle/pipe; mkdir cycle/pipe' latest
+expect_exit 1 forecast_with_change 'echo > cycle/sub/note; rm cycle/pipe; mkdir cycle/pipe' latest
 expect_text out 'Spill odds: 80.0% (4 of 5 completed members)'
 expect_text out 'Excluded: 5 of 10 members'
-forecast 2 'touch cycle/nowhere~; ln -sf nowhere~ cycle/broken' latest
+expect_exit 2 forecast_with_change 'touch cycle/nowhere~; ln -sf nowhere~ cycle/broken' latest
 expect_refusal "$(changed latest)"
 
 # Every byte counts, however large the file is.
 deliver
 truncate -s 100M cycle/large
-forecast 2 'printf x | dd of=cycle/large bs=1 seek=104857599 conv=notrunc 2> /dev/null' latest
+expect_exit 2 forecast_with_change \
+  'printf x | dd of=cycle/large bs=1 seek=104857599 conv=notrunc 2> /dev/null' latest
 expect_refusal "$(changed latest)"

@@ -2,13 +2,7 @@
 # Runs the built program, $PROGRAM, with the real router on the example ensemble.
 set -eu
 . "$(dirname "$0")/helpers.sh"
-build_router
-cp -R "$project/example/." .
-
-forecast() {
-  "$PROGRAM" --router ./levelpool --storage storage.txt --outflow outflow.txt \
-    --start-level 102 --crest 105 "$@"
-}
+set_up_example
 
 expect_exit 0 forecast members
 expect_text out 'Spill odds: 80.0% (4 of 5 completed members)'
@@ -50,14 +44,12 @@ for member in $(ls members); do
 done
 
 # With the tables swapped, every member looks dry, so the report has to show the router's warnings.
-expect_exit 0 "$PROGRAM" --router ./levelpool --storage outflow.txt --outflow storage.txt \
-  --start-level 102 --crest 105 members
+expect_exit 0 forecast --storage outflow.txt --outflow storage.txt members
 test "$(grep -c '  dry, with a warning$' out)" = 5
 expect_text out 'Warnings: 5 of 5 completed members (see the log)'
 
 # On a reservoir that starts empty, they go unnoticed, as README.md says.
-expect_exit 0 "$PROGRAM" --router ./levelpool --storage outflow.txt --outflow storage.txt \
-  --start-level 90 --crest 105 members
+expect_exit 0 forecast --storage outflow.txt --outflow storage.txt --start-level 90 members
 test "$(grep -c '  dry$' out)" = 5
 
 # With just their first six flows, the floods are still rising, so none is plain dry.
@@ -82,8 +74,7 @@ expect_text out 'm2.txt   102.447  dry'
 expect_text out 'Spill odds: 40.0% (2 of 5 completed members)'
 test "$(grep -c warning out)" = 0
 awk '$1 + 0 >= 102' storage.txt > short
-expect_exit 0 "$PROGRAM" --router ./levelpool --storage short --outflow outflow.txt \
-  --start-level 102 --crest 105 spell
+expect_exit 0 forecast --storage short spell
 expect_text out 'm2.txt   105.202  spill, with a warning'
 expect_text out 'Spill odds: 80.0% (4 of 5 completed members)'
 expect_text out 'Warnings: 5 of 5 completed members (see the log)'
