@@ -4,24 +4,32 @@ Estimates how likely a reservoir's spillway is to run. It runs a C level-pool ro
 
 ## Build and run
 
-    stet release -o out/spillodds
-    cc -O2 -o out/levelpool router/levelpool.c -lm
+```sh
+stet release -o out/spillodds
+cc -O2 -o out/levelpool router/levelpool.c -lm
+```
 
-    out/spillodds --router out/levelpool --storage example/storage.txt \
-      --outflow example/outflow.txt --start-level 102 --crest 105 example/members
+Then run a forecast:
+
+```sh
+out/spillodds --router out/levelpool --storage example/storage.txt \
+  --outflow example/outflow.txt --start-level 102 --crest 105 example/members
+```
 
 That prints:
 
-    member  peak (m)  outcome
-    m1.txt   103.669  dry
-    m2.txt   105.178  spill
-    m3.txt   105.544  spill
-    m4.txt   106.569  spill
-    m5.txt   107.297  spill
+```text
+member  peak (m)  outcome
+m1.txt   103.669  dry
+m2.txt   105.178  spill
+m3.txt   105.544  spill
+m4.txt   106.569  spill
+m5.txt   107.297  spill
 
-    Crest: 105.000 m
-    Spill odds: 80.0% (4 of 5 completed members)
-    Excluded: 0 of 5 members
+Crest: 105.000 m
+Spill odds: 80.0% (4 of 5 completed members)
+Excluded: 0 of 5 members
+```
 
 Everything in a members' folder is a member, unless its name begins with a dot or ends in `~`. Any other copy, such as `m1.txt.bak`, is a member and counts in the odds. `--jobs N` sets how many run at once (one for each core by default), and `--timeout 90s` how long each may take (60 s by default).
 
@@ -41,23 +49,27 @@ The exit code is 0 if every member completed, 1 if any was excluded, and 2 if th
 
 To pool the ensembles of several weather centres or forecast cycles, give each one's folder, as in `east west` or `cycles/*`.
 
-    out/spillodds --router out/levelpool --storage example/storage.txt \
-      --outflow example/outflow.txt --start-level 102 --crest 105 example/members example/earlier
+```sh
+out/spillodds --router out/levelpool --storage example/storage.txt \
+  --outflow example/outflow.txt --start-level 102 --crest 105 example/members example/earlier
+```
 
 That prints:
 
-    member                  peak (m)  outcome
-    example/members/m1.txt   103.669  dry
-    example/members/m2.txt   105.178  spill
-    example/members/m3.txt   105.544  spill
-    example/members/m4.txt   106.569  spill
-    example/members/m5.txt   107.297  spill
-    example/earlier/m1.txt   103.894  dry
-    example/earlier/m2.txt   105.412  spill
+```text
+member                  peak (m)  outcome
+example/members/m1.txt   103.669  dry
+example/members/m2.txt   105.178  spill
+example/members/m3.txt   105.544  spill
+example/members/m4.txt   106.569  spill
+example/members/m5.txt   107.297  spill
+example/earlier/m1.txt   103.894  dry
+example/earlier/m2.txt   105.412  spill
 
-    Crest: 105.000 m
-    Spill odds: 71.4% (5 of 7 completed members)
-    Excluded: 0 of 7 members
+Crest: 105.000 m
+Spill odds: 71.4% (5 of 7 completed members)
+Excluded: 0 of 7 members
+```
 
 There's one report, with one summary and one outlook. Members weigh the same, so a larger folder weighs more. The rows go folder by folder, in the order given. `--jobs` is shared by all the folders, and none waits for the one before it.
 
@@ -72,16 +84,37 @@ Either of two options adds an outlook after the report. Each takes a list with c
 - `--levels 104,107.5` gives more levels, each written as the crest is. The crest is always among them.
 - `--hours 12,24` gives whole hours from time zero, from 0 to 100000.
 
-On the example, `--levels 107 --hours 22` adds:
+For example:
 
-    level (m)  by (h)   above   odds  range over all members
-      105.000      22  1 of 5  20.0%  20.0% to 60.0%
-      105.000     end  4 of 5  80.0%  80.0% to 80.0%
-      107.000      22  0 of 5   0.0%  0.0% to 0.0%
-      107.000     end  1 of 5  20.0%  20.0% to 20.0%
+```sh
+out/spillodds --router out/levelpool --storage example/storage.txt \
+  --outflow example/outflow.txt --start-level 102 --crest 105 \
+  --levels 107 --hours 22 example/members
+```
 
-    Earliest above 105.000 m: m5.txt, after 18:00:00
-    Earliest above 107.000 m: m5.txt, after 27:00:00
+That prints:
+
+```text
+member  peak (m)  outcome
+m1.txt   103.669  dry
+m2.txt   105.178  spill
+m3.txt   105.544  spill
+m4.txt   106.569  spill
+m5.txt   107.297  spill
+
+Crest: 105.000 m
+Spill odds: 80.0% (4 of 5 completed members)
+Excluded: 0 of 5 members
+
+level (m)  by (h)   above   odds  range over all members
+  105.000      22  1 of 5  20.0%  20.0% to 60.0%
+  105.000     end  4 of 5  80.0%  80.0% to 80.0%
+  107.000      22  0 of 5   0.0%  0.0% to 0.0%
+  107.000     end  1 of 5  20.0%  20.0% to 20.0%
+
+Earliest above 105.000 m: m5.txt, after 18:00:00
+Earliest above 107.000 m: m5.txt, after 27:00:00
+```
 
 A member is **above** by an hour if it printed a higher level with a time at or before that hour. For `end`, any time counts. Nothing is interpolated. `above` and `odds` are over the completed members only, so the crest's `end` row has the spill odds.
 
@@ -97,9 +130,19 @@ Each **Earliest** line has the earliest time at which any member printed a highe
 
 ## The router and its files
 
-    out/levelpool example/storage.txt example/outflow.txt example/members/m1.txt 102
+```sh
+out/levelpool example/storage.txt example/outflow.txt example/members/m1.txt 102 | tail -n 3
+```
 
-It prints the time in seconds and the level in metres for each step, and then `END` and the number of levels. Output without that last line is truncated.
+That prints:
+
+```text
+205200 103.365
+216000 103.310
+END 21
+```
+
+The router prints the time in seconds and the level in metres for each step, and then `END` and the number of levels. Output without that last line is truncated.
 
 | File | Its lines |
 |-|-|
