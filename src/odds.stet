@@ -97,23 +97,23 @@ pub type Percent = Decimal(1)
 // `tiny` and `almost_certain` are odds that would round to 0.0% and 100.0%, but aren't exactly so.
 pub type Odds = unknown | tiny | percent(Percent) | almost_certain
 
-pub fn Tally.odds(self) -> Odds {
-  claim (result is :unknown) == (@completed == 0)
+// The odds of something that `count` members do, out of `total`.
+pub fn Odds.of(count: Size, total: Size) -> Odds {
+  require count <= total
+  claim (result is :unknown) == (total == 0)
+  claim if result is :percent(percent) { 2 * (percent.units * total - 1000 * count).abs() <= total }
+
+  claim if result is :tiny { 0 < 2000 * count < total }
+  claim if result is :almost_certain { 0 < 2000 * (total - count) <= total }
+
+  // Rounding never hides a member, on either side.
   claim if result is :percent(percent) {
-    2 * (percent.units * @completed - 1000 * @spilling).abs() <= @completed
+    (percent == 0) == (count == 0) and (percent == 100) == (count == total)
   }
 
-  claim if result is :tiny { 0 < 2000 * @spilling < @completed }
-  claim if result is :almost_certain { 0 < 2000 * (@completed - @spilling) <= @completed }
-
-  // Rounding never hides a spill, or a dry member.
-  claim if result is :percent(percent) {
-    (percent == 0) == (@spilling == 0) and (percent == 100) == (@spilling == @completed)
-  }
-
-  if @completed == 0 { return :unknown }
-  tenths = @spilling.mul_div(1000, @completed, :half_up) else panic("a share is at most 1000")
-  if tenths == 0 and @spilling > 0 { return :tiny }
-  if tenths == 1000 and @spilling < @completed { return :almost_certain }
+  if total == 0 { return :unknown }
+  tenths = count.mul_div(1000, total, :half_up) else panic("a share is at most 1000")
+  if tenths == 0 and count > 0 { return :tiny }
+  if tenths == 1000 and count < total { return :almost_certain }
   :percent(Percent.units(tenths))
 }

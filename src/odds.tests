@@ -32,14 +32,10 @@ test "excluded members are on neither side of the odds" {
   expect tally(members, crest) == Tally { spilling: 1, completed: 3, excluded: 2 }
 }
 
-fn odds_of(spilling: Size, completed: Size) -> Odds {
-  Tally { spilling, completed, excluded: 7 }.odds()
-}
-
-expect odds_of(0, 0) == :unknown
-expect odds_of(0, 5) == :percent(0)
-expect odds_of(2, 3) == :percent(66.7)
-expect odds_of(5, 5) == :percent(100)
-expect odds_of(1, 2000) == :percent(0.1)
-expect odds_of(1, 2001) == :tiny
-expect odds_of(1999, 2000) == :almost_certain
+expect Odds.of(0, 0) == :unknown
+expect Odds.of(0, 5) == :percent(0)
+expect Odds.of(2, 3) == :percent(66.7)
+expect Odds.of(5, 5) == :percent(100)
+expect Odds.of(1, 2000) == :percent(0.1)
+expect Odds.of(1, 2001) == :tiny
+expect Odds.of(1999, 2000) == :almost_certain

@@ -3,10 +3,10 @@
 part outlook_rules
 
 import unicode
-import ./odds { Member, Tally, is_completed, printed_above }
+import ./odds { Member, is_completed, printed_above }
 import ./output { Level }
 import ./query { Hour, Query }
-import ./report { odds_text }
+import ./report { odds_text, percentage }
 import ./timeline { Reading, Time }
 
 type Deadline = hour(Hour) | end
@@ -242,14 +242,9 @@ fn row(standings: [Standing], level: Level, deadline: Deadline) -> List<Text> {
     "{level}",
     if deadline is :hour(hour) { "{hour}" } else { "end" },
     "{above} of {completed}",
-    share(above, completed),
-    "{share(low, standings.size)} to {share(high, standings.size)}",
+    percentage(above, completed),
+    "{percentage(low, standings.size)} to {percentage(high, standings.size)}",
   ]
-}
-
-// It's rounded and worded as the spill odds are.
-fn share(count: Size, total: Size) -> Text {
-  report.percentage(Tally { spilling: count, completed: total, excluded: 0 })
 }
 
 // The member at this position in the report was above a level at this time.

@@ -1,6 +1,6 @@
 // Writes the report: a row for each member, and then the odds.
 import unicode
-import ./odds { Exclusion, Member, Tally, is_completed, is_warned, printed_above }
+import ./odds { Exclusion, Member, Odds, is_completed, is_warned, printed_above }
 import ./output { Level }
 
 // The row has the member's name, the largest level that it printed, and its outcome.
@@ -24,12 +24,12 @@ spec fn says_outcome(cell: [u8], member: Member, crest: Level) -> Bool {
   }
 }
 
-// Spilling over completed, to the nearest 0.1%, with a half rounded up.
-pub spec fn odds_text(spilling: Int, completed: Int) -> [u8] {
-  if completed <= 0 { return "unknown" }
-  if 0 < 2000 * spilling < completed { return "under 0.1%" }
-  if 0 < 2000 * (completed - spilling) <= completed { return "over 99.9%" }
-  fixed_point_text((2000 * spilling + completed) / (2 * completed), 1) + "%"
+// The count over the total, to the nearest 0.1%, with a half rounded up.
+pub spec fn odds_text(count: Int, total: Int) -> [u8] {
+  if total <= 0 { return "unknown" }
+  if 0 < 2000 * count < total { return "under 0.1%" }
+  if 0 < 2000 * (total - count) <= total { return "over 99.9%" }
+  fixed_point_text((2000 * count + total) / (2 * total), 1) + "%"
 }
 
 pub spec fn summary_text(members: [Member], crest: Level) -> [u8] {
@@ -82,7 +82,7 @@ fn summary(members: [Member], crest: Level) -> Text {
   """
 
     Crest: {crest} m
-    Spill odds: {percentage(tally)} ({tally.spilling} of {tally.completed} completed {noun(tally.completed)})
+    Spill odds: {percentage(tally.spilling, tally.completed)} ({tally.spilling} of {tally.completed} completed {noun(tally.completed)})
     Excluded: {tally.excluded} of {members.size} {noun(members.size)}{above_crest_note(members, crest)}
     {warnings_line(members, tally.completed)}
     """
@@ -131,13 +131,15 @@ pub fn explain(reason: Exclusion) -> LogLine {
   }
 }
 
-pub fn percentage(tally: Tally) -> Text {
-  claim result == odds_text(tally.spilling, tally.completed)
+// Words the spill odds, and each share of the members in an outlook.
+pub fn percentage(count: Size, total: Size) -> Text {
+  require count <= total
+  claim result == odds_text(count, total)
 
-  // The harm would be to print that there's no risk, if a member spilled or none completed.
-  claim if result == "0.0%" { tally.spilling == 0 and tally.completed > 0 }
+  // The harm would be to print that there's no risk, if a member counts or there are none to count.
+  claim if result == "0.0%" { count == 0 and total > 0 }
 
-  match tally.odds() {
+  match Odds.of(count, total) {
     :unknown => "unknown"
     :tiny => "under 0.1%"
     :percent(percent) => "{percent}%"
