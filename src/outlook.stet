@@ -234,10 +234,10 @@ fn row(standings: [Standing], level: Level, deadline: Deadline) -> List<Text> {
     }
   }
 
-  completed = standings.count(member => member.is_completed)
-  above = standings.count(member => member.is_completed and member.is_above(deadline))
-  low = standings.count(member => member.is_above(deadline))
-  high = standings.count(member => not member.is_clear(deadline))
+  completed = standings.count(standing => standing.is_completed)
+  above = standings.count(standing => standing.is_completed and standing.is_above(deadline))
+  low = standings.count(standing => standing.is_above(deadline))
+  high = standings.count(standing => not standing.is_clear(deadline))
   [
     "{level}",
     if deadline is :hour(hour) { "{hour}" } else { "end" },
@@ -251,12 +251,12 @@ fn row(standings: [Standing], level: Level, deadline: Deadline) -> List<Text> {
 data Crossing { at: Size, time: Time }
 
 spec fn is_first_crossing(first: Crossing?, standings: [Standing]) -> Bool {
-  crossing = first else return every member in standings { member.first_above is none }
+  crossing = first else return every standing in standings { standing.first_above is none }
   crossing.at < standings.size
     and standings[crossing.at].first_above is some(own)
     and own.value() == crossing.time.value()
-    and every at, member in standings {
-      if member.first_above is some(time) {
+    and every at, standing in standings {
+      if standing.first_above is some(time) {
         if at < crossing.at { own.value() < time.value() } else { own.value() <= time.value() }
       }
     }
@@ -267,8 +267,8 @@ fn earliest(standings: [Standing]) -> Crossing? {
   claim is_first_crossing(result, standings)
 
   var first: Crossing? = none
-  for at, member in standings {
-    time = member.first_above else continue
+  for at, standing in standings {
+    time = standing.first_above else continue
     if first is some(sooner) and not timeline.is_before(time, sooner.time) { continue }
     first = Crossing { at, time }
   }
