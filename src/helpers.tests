@@ -1,6 +1,7 @@
+import ./level { Level }
 import ./message { Message }
 import ./odds { Ending, Member }
-import ./output { Level, Output }
+import ./output { Output }
 import ./query { Hour, Hours, Levels, Query }
 
 // Whole output that peaks a metre below a crest of 105 m, and a millimetre above it.

@@ -6,9 +6,9 @@ import exec
 import io
 import ./ensemble
 import ./forecast
+import ./level { Level }
 import ./odds { Member, is_completed }
 import ./outlook
-import ./output { Level }
 import ./query { Hours, Levels, Query }
 import ./report
 import ./runner { Jobs, Plan, Timeout }

@@ -1,8 +1,9 @@
 // Decides what became of each member, and adds up the spill odds.
 must only panic explicitly
 
+import ./level { Level }
 import ./message { Message }
-import ./output { Level, Output }
+import ./output { Output }
 
 pub type Ending = exited(code: Int) | killed(signal: Int) | timed_out
 

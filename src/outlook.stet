@@ -3,8 +3,9 @@
 part outlook_rules
 
 import unicode
+import ./level { Level }
 import ./odds { Member, is_completed, printed_above }
-import ./output { Level }
+import ./output
 import ./query { Hour, Query }
 import ./report { odds_text, percentage }
 import ./timeline { Reading, Time }

@@ -3,11 +3,9 @@
 // summary is kept, so a run that prints without end can't use up memory.
 must only panic explicitly
 
+import ./level { Level }
 import ./query { Query }
 import ./timeline { Reading, Time, Timeline }
-
-// Metres above the datum, exact to the millimetre.
-pub type Level = Decimal(3)
 
 // The router's lines are at most 50 bytes.
 const max_line_bytes = 80

@@ -1,5 +1,5 @@
 // The levels and the hours that an outlook is asked for, as --levels and --hours give them.
-import ./output { Level }
+import ./level { Level }
 
 // Whole hours from time zero.
 pub type Hour = Int where 0 <= it <= 100_000

@@ -1,7 +1,8 @@
 // Writes the report: a row for each member, and then the odds.
 import unicode
+import ./level { Level }
 import ./odds { Exclusion, Member, Odds, is_completed, is_warned, printed_above }
-import ./output { Level }
+import ./output
 
 // The row has the member's name, the largest level that it printed, and its outcome.
 spec fn is_row_of(row: [Text], member: Member, crest: Level) -> Bool {

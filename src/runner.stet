@@ -6,9 +6,10 @@ import logging
 import system { LogField, LogRecord }
 import tasks
 import ./ensemble { Inflow, hydrograph_path }
+import ./level { Level }
 import ./message { Message }
 import ./odds { Ending, Member }
-import ./output { Level, Output }
+import ./output { Output }
 import ./query { Query }
 import ./report
 import ./timeouts { Timeouts }

@@ -1,7 +1,7 @@
 // Keeps what an outlook needs to know of one run's levels and their times, which may come in any
 // order. It holds at most one time for each level and each hour that was asked about.
 import big { Nat }
-import ./output { Level }
+import ./level { Level }
 import ./query { Hour, Query }
 
 // Seconds from time zero. A line has room for a time that's far too large for an Int.
