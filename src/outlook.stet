@@ -6,6 +6,7 @@ import unicode
 import ./level { Level }
 import ./odds { Member, is_completed, printed_above }
 import ./output
+import ./pooling_rules { are_same_runs, same_runs_count_alike }
 import ./query { Hour, Query }
 import ./report { odds_text, percentage }
 import ./timeline { Reading, Time }

@@ -57,38 +57,6 @@ pub proof fn a_range_never_runs_backward(members: [Member], level: Level, deadli
   claim low_end(members, level, deadline) <= high_end(members, level, deadline)
 }
 
-// All that a member's run showed. Which folder the member is in only decides its name and place.
-spec fn unnamed(member: Member) -> Member { Member { ..member, name: "" } }
-
-spec fn are_same_runs(a: [Member], b: [Member]) -> Bool {
-  opaque
-  is_permutation(a.map(member => unnamed(member)), b.map(member => unnamed(member)))
-}
-
-proof fn same_runs_count_alike(a: [Member], b: [Member], counts: fn(Member) -> Bool) {
-  require are_same_runs(a, b)
-  require every member in a + b { counts(unnamed(member)) == counts(member) }
-  claim a.size == b.size and a.count(counts) == b.count(counts)
-
-  spec runs_a = a.map(member => unnamed(member))
-  spec runs_b = b.map(member => unnamed(member))
-  prove is_permutation(runs_a, runs_b) by { unfold are_same_runs(a, b) }
-  permutation_size(runs_a, runs_b)
-  permutation_filter(runs_a, runs_b, counts)
-  prove runs_a.count(counts) == a.count(counts)
-  prove runs_b.count(counts) == b.count(counts)
-}
-
-pub proof fn folders_never_change_the_summary(a: [Member], b: [Member], crest: Level) {
-  require are_same_runs(a, b)
-  claim report.summary_text(a, crest) == report.summary_text(b, crest)
-
-  same_runs_count_alike(a, b, member => is_completed(member))
-  same_runs_count_alike(a, b, member => is_completed(member) and printed_above(member, crest))
-  same_runs_count_alike(a, b, member => not is_completed(member) and printed_above(member, crest))
-  same_runs_count_alike(a, b, member => odds.is_warned(member))
-}
-
 pub proof fn folders_never_change_a_row(
   row: [Text],
   a: [Member],
