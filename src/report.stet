@@ -27,6 +27,7 @@ spec fn says_outcome(cell: [u8], member: Member, crest: Level) -> Bool {
 
 // The count over the total, to the nearest 0.1%, with a half rounded up.
 pub spec fn odds_text(count: Int, total: Int) -> [u8] {
+  opaque
   if total <= 0 { return "unknown" }
   if 0 < 2000 * count < total { return "under 0.1%" }
   if 0 < 2000 * (total - count) <= total { return "over 99.9%" }
