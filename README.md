@@ -1,15 +1,19 @@
 # spillodds
 
-Estimates how likely a reservoir's spillway is to run. It runs a C level-pool routing program, `levelpool`, once for each member of an inflow ensemble, several at once, and kills any run that overstays its timeout. It reports each member's peak level, and the odds of a spill over the members that completed.
+spillodds tells the hydrologists who manage a flood-control reservoir how likely its spillway is to run. They give it an ensemble, which is a set of possible forecasts of the inflow. Each of those is called a member.
 
-## Build and run
+The command runs a routing program, the router, once for each member, to work out how high the water would rise. It runs several at once, and kills any run that takes too long. It then reports each member's peak level, and the odds of a spill over the members that completed. The router, `levelpool`, is a C program that comes with it.
+
+## A first forecast
+
+You need `stet` and a C compiler. Build both programs from the top of the project:
 
 ```sh
 stet release -o out/spillodds
 cc -O2 -o out/levelpool router/levelpool.c -lm
 ```
 
-Then run a forecast:
+The example has a reservoir's two tables and a folder of five members. This forecast starts with the water at 102 m, and the spillway's crest is at 105 m:
 
 ```sh
 out/spillodds --router out/levelpool --storage example/storage.txt \
@@ -31,17 +35,31 @@ Spill odds: 80.0% (4 of 5 completed members)
 Excluded: 0 of 5 members
 ```
 
-Everything in a members' folder is a member, unless its name begins with a dot or ends in `~`. Any other copy, such as `m1.txt.bak`, is a member and counts in the odds. `--jobs N` sets how many run at once (one for each core by default), and `--timeout 90s` how long each may take (60 s by default).
+A member spills if its peak, in whole millimetres, is above the crest. Here four of the five do, so the odds are 80%. You'll also see a log line for each member as it ends. The log goes to standard error, and the report to standard output.
 
-A member is excluded if its run timed out, was killed or failed, or if its output was truncated or garbled. Its row says which, and gives the largest level that it printed before then. If that's above the crest, the row says so, and the summary counts such rows, as in `Excluded: 1 of 2 members, 1 already above the crest`. Standard error has a log line for each member, with any error or warning from the router.
+`--jobs N` sets how many members run at once, which is one for each core by default. `--timeout 90s` sets how long each may take, which is 60 s by default.
 
-A completed member whose log line has a message from the router reads `dry, with a warning` or `spill, with a warning`. If there are any, the report ends with a line such as `Warnings: 2 of 5 completed members (see the log)`. Warnings don't change the odds or the exit code.
+Read the [limits](#limits) before you rely on a forecast of your own.
 
-Swapped tables can go unnoticed, so check which is `--storage` and which is `--outflow`. They often draw a warning, but not if the reservoir starts empty: with the example's tables swapped and `--start-level 90`, the report is a plain 0.0%.
+## The input files
 
-Both tables are read before the first run, and again after the last. Each has to be a plain file or a link to one, and not a pipe or a device. If one isn't, or can't be read at the start, nothing is run. If its bytes differ at the end, or it can no longer be read, the log is written but there's no report. Either way, a message names the table. A change that's undone before the end goes unnoticed.
+A forecast needs three kinds of text file. In each, `#` begins a comment, and the last line needs a line ending too.
 
-The members are read at the same two times. After the last run, each folder, as it was written, has to have the same members as before the first, with the same bytes. Otherwise the log is written but there's no report, and a message names the first folder that differs or can't be listed, as well as any changed table. Hidden files, backups and repeated folders don't matter, and nor does writing the same bytes again. A member that's a readable plain file at neither time, such as a pipe or a subfolder, counts as unchanged. **A delivery that has stalled goes unnoticed,** and passes for a smaller ensemble, so check the number of members. A change that's undone before the end goes unnoticed here too.
+| File | What it holds | Example |
+|-|-|-|
+| The storage table | Each line has a level (m) and the storage (m³). Both rise from row to row. | `example/storage.txt` |
+| The outflow table | Each line has a level (m) and the outflow (m³/s). The level rises, and the outflow never falls. | `example/outflow.txt` |
+| A member's hydrograph | The first line has the step in whole seconds and the number of flows. Each line after it has one inflow (m³/s). | `example/members/m1.txt` |
+
+Each table has to be a plain file or a link to one, and not a pipe or a device. If one isn't, or can't be read, nothing is run, and a message names it.
+
+Put the hydrographs in a folder. Everything in it is a member, unless its name begins with a dot or ends in `~`.
+
+## Reading the report
+
+A member is **excluded** if its run timed out, was killed or failed, or if its output was truncated or garbled. It's then left out of the odds, and never counts as dry. Its row gives the reason, and the largest level that it printed before then. If that's above the crest, the row says so, and the summary counts such rows, as in `Excluded: 1 of 2 members, 1 already above the crest`. Any error from the router is in the member's log line.
+
+A member has a **warning** if it completed, but the router, or a script that wraps it, wrote anything but blank space to standard error. Its row reads `dry, with a warning` or `spill, with a warning`, and its log line has the message. The report then ends with a line such as `Warnings: 2 of 5 completed members (see the log)`. Warnings don't change the odds or the exit code.
 
 The exit code is 0 if every member completed, 1 if any was excluded, and 2 if there's no report.
 
@@ -128,7 +146,18 @@ The example's steps are three hours long. One member is above the crest by hour 
 
 Each **Earliest** line has the earliest time at which any member printed a higher level, and a tie goes to the first in the report. An excluded member reads `m5.txt (excluded), after 18:00:00`. If no member printed one, the line ends `none seen`.
 
-## The router and its files
+## If the files change during a forecast
+
+Each run reads the files for itself, so a change could mix two reservoirs or two deliveries of members in one report. The command therefore reads the tables and the members before the first run, and again after the last. If they differ, the log is written but there's no report.
+
+- Each table has to have the same bytes. A message names any that doesn't, or that can no longer be read.
+- Each folder, as it was written, has to have the same members with the same bytes. A message names the first folder that differs or can't be listed.
+- Hidden files and names that end in `~` don't matter, and nor does writing the same bytes again. A repeated folder isn't looked at again, even if it's a link that leads somewhere else by the end.
+- A member that's a readable plain file at neither time, such as a pipe or a subfolder, counts as unchanged.
+
+## The router and its warnings
+
+To see one member's levels, run the router by hand. Give it the two tables, the hydrograph and the starting level:
 
 ```sh
 out/levelpool example/storage.txt example/outflow.txt example/members/m1.txt 102 | tail -n 3
@@ -142,21 +171,39 @@ That prints:
 END 21
 ```
 
-The router prints the time in seconds and the level in metres for each step, and then `END` and the number of levels. Output without that last line is truncated.
+The router prints the time in seconds and the level in metres for each step, and then `END` and the number of levels. Output without that last line is truncated. It uses the level-pool method, and interpolates the tables linearly.
 
-| File | Its lines |
-|-|-|
-| storage | A level (m) and the storage (m³). Both rise from row to row. |
-| outflow | A level (m) and the outflow (m³/s). The level rises, and the outflow never falls. |
-| hydrograph | First the step in whole seconds and the number of flows, and then each flow (m³/s). |
+It has four warnings, and the member still completes after any of them.
 
-`#` begins a comment, and the last line needs a line ending too. Tables are interpolated linearly. If a flood rises above one, its last segment is extended, and the router warns of that. It also warns of a step that's so long that levels may overshoot, but only if that step begins or ends at the largest level that it prints.
+- **The level rose above a table.** The table's last segment was extended.
+- **The level fell below the storage table.** If any step would have gone below the table, the level is held at its first row. That makes up water, and draws the warning once, unless that row's storage is zero. Resting on that row draws no warning.
+- **The step is too long,** so levels may overshoot. A step is too long if it's over twice the reservoir's response time, and moves the level by a millimetre or more. The router only warns of one that begins or ends at the largest level that it prints.
+- **The level is still rising at the end,** so the real peak may come later. That means that the last printed level is higher than the one before. A last step that's too long doesn't count, since a nearly empty dam's level bounces. A single flow draws no warning.
 
-If any step would have gone below the storage table, the level is held at its first row. Unless that row's storage is zero, that makes up water, and the router warns once that `the level fell below the storage table, and was held at its first row`. Resting on that row draws no warning.
+## Limits
 
-It warns that `the level is still rising at the end` if its last printed level is higher than the one before, since the real peak may come later. The exception is a last step that's too long, since a nearly empty dam's level bounces. A single flow draws no warning. **A flood that hasn't begun by the end goes unnoticed.**
+These mistakes in the inputs can give misleading odds, with nothing to tell you so:
+
+- Swapped tables can go unnoticed, so check which is `--storage` and which is `--outflow`. They often draw a warning, but not if the reservoir starts empty, since the level then never moves by a millimetre. With the example's tables swapped and `--start-level 90`, the report is a plain 0.0%.
+- The crest isn't checked against the tables.
+- A step that's written in hours is read as seconds.
+- A peak between two long steps is missed, perhaps with no warning.
+- A flood that hasn't begun by the end of its hydrograph goes unnoticed.
+- A delivery that has stalled goes unnoticed, and passes for a smaller ensemble, so check the number of members.
+- A copy of a member, such as `m1.txt.bak`, is a member too, and counts in the odds. In the same way, `cycles/*` takes in a backup of a folder, even one whose name ends in `~`.
+- Pooled cycles share one time zero and one starting level, so an older one has to be trimmed by hand to begin with the newest.
+- A change to a table or a member goes unnoticed if it's undone before the end of the forecast.
+
+These can give a needless warning, exclude a healthy member or stop the report:
+
+- A nearly empty dam's level can bounce by under a millimetre, and still draw the warning of a rising level.
+- A run that reads the terminal stops the report.
+- When a run exits, anything that it left running is killed at once. So a script that wraps the router has to wait for its own filters, or members may be excluded as truncated. `levelpool "$@" | tee log` waits, and `exec > >(tee log)` doesn't.
+- Many more `--jobs` than cores can time healthy runs out, or use up the open files, which stops the report.
 
 ## What's proved
+
+The command is written in Stet, whose compiler proves claims about a program for every input. In short, it's proved that the report and the outlook follow from what the runs printed and how they ended. The router's levels, the real timing of the runs and the log are only tested. `stet prove --thorough` checks the proofs, and `stet test --thorough --scripts` runs the tests.
 
 For any bytes that a run prints, in chunks of any size:
 
@@ -200,15 +247,19 @@ The proofs stop at Stet's libraries. They rely on those to list and identify the
 
 ## What's only tested
 
-- The C router. Its levels and its warnings of a long step, a rising level and a fall below the table are compared with a separately written model's, on the example and on 200 generated reservoirs, and with answers worked out by hand. Each of its warnings is tested on both sides of its limit, and so are its main refusals. The example's reports and outlook are compared with those above.
-- How the router is started: that it's given the member's hydrograph, the tables and the starting level, and that its output and errors are captured.
-- That overdue runs are killed on time, along with what they started, and that the timeouts stand still while the command is suspended.
-- The messages that name a changed or unreadable table or folder, and that the log is still written.
-- The message that names a folder that can't be listed or has no members, and that giving no folder is refused.
-- That no more than `--jobs` run at once over all the folders, and that no folder waits for the one before it.
-- Reading the options, including the items of `--levels` and `--hours`, their defaults, and the order of the names within a folder.
-- That asking for an outlook leaves the runs and the log as they were, and that long lists don't slow the reading enough to time a run out.
-- That a run keeps at most one time for each level and hour that was asked about, however much it prints. The program's real use of memory, with long output or large hydrographs, was only measured by hand.
-- The reason that a row gives for an exclusion, that such a row is never marked with a warning, and all of the log.
+- The C router is only tested. Its levels and its warnings of a long step, a rising level and a fall below the table are compared with a separately written model's, on the example and on 200 generated reservoirs, and with answers worked out by hand. Each of its warnings is tested on both sides of its limit, and so are its main refusals.
+- A test runs each example on this page as it's written, and compares what it prints.
+- Tests check that the router is given the member's hydrograph, the tables and the starting level, and that its output and errors are captured.
+- Tests check that overdue runs are killed on time, along with what they started, and that the timeouts stand still while the command is suspended.
+- Tests check that no more than `--jobs` run at once over all the folders, and that no folder waits for the one before it.
+- Tests check the messages that name a changed or unreadable table or folder, and that the log is still written. They also check the message that names a folder that can't be listed or has no members, and that giving no folder is refused.
+- Reading the options is only tested, including their defaults and the items of `--levels` and `--hours`. So is the order of the names within a folder.
+- Tests check that asking for an outlook leaves the runs and the log as they were, and that long lists don't slow the reading enough to time a run out.
+- Tests check that a run keeps at most one time for each level and hour that was asked about, however much it prints. The program's real use of memory, with long output or large hydrographs, was only measured by hand.
+- All of the log is only tested. So is the reason that a row gives for an exclusion, and that such a row is never marked with a warning.
 
 It's checked at run time that every run has ended before the report is written. If one hadn't, the command would panic and give no report.
+
+## Working on it
+
+Start at `run` in `src/main.stet`. Each module begins by saying what it does, and its own tests are beside it. The tests in `src/main.tests` and `src/scenes/` run the whole command on a simulated machine, with a file for each subject. The scripts in `test/` run the built programs. NOTES.md has the rules that must always hold, and the smaller ones that this page leaves out.
