@@ -21,32 +21,24 @@ None.
 15. Memory doesn't grow with the length of a run's output, or with the hydrographs' size.
 
 ## Other rules
-- A member whose flood rises above a table completes, on the extended table.
 - A table that's cut at the end of a line is just a shorter table.
-- The crest isn't checked against the tables.
 - A level that's spelled `1e2` or `+1` is read as its value.
-- A run that prints all of its output, and then fails or overstays its timeout, is excluded too.
-- When a run exits, anything that it left running is killed at once. So a script that wraps the router has to wait for its own filters, or members may be excluded as truncated. `levelpool "$@" | tee log` does, and `exec > >(tee log)` doesn't.
 - While the command is suspended, as by Ctrl-Z, no run is killed and the timeouts stand still. Each suspension takes at most half a second from them.
 - A member that printed no level has "-" for its peak.
 - An output line of over 80 bytes, or a level with a fraction of a millimetre, is garbled. A crest or a starting level with such a fraction is refused.
 - If no member completed, the odds are "unknown". Odds that would round to 0% or 100%, and aren't exactly that, are "under 0.1%" or "over 99.9%".
-- Members are started and reported folder by folder, in the order given, and within a folder in the byte order of their names. They're logged as they end.
+- Within a folder, members are reported in the byte order of their names. They're started in the report's order.
 - Names begin with their folder whenever more than one is given, even if the others are repeats of the first.
-- Anything but blank space on a run's standard error is a warning, even if it came from a script that wraps the router.
 - If nobody is reading the log, as under a pager, the runs carry on. The waiting lines are written when a later member ends, and all of them come before the report.
-- If the router can't be started, even for one member, as when `--jobs` needs more open files than the system allows, there's no report. Stopping the command kills its runs, and gives no report either.
+- If the router can't be started, even for one member, there's no report. Stopping the command kills its runs, and gives no report either.
 - If both tables have changed by the end, both are named, and they come before any folder.
 - A member that's a link has the bytes of what it leads to, wherever that is. A pipe or a subfolder that appears or vanishes changes its folder, as any member does.
-- A repeated folder isn't looked at again, even if it's a link that leads somewhere else by the end.
 - If a member is only unreadable for the moment, as when it's cut while the command reads it, there's no report, and a message names it. If that's at the start, nothing is run.
 - The router rounds each level to the nearest millimetre for printing, and carries on from the unrounded one.
 - The router refuses a negative flow, a hydrograph with more or fewer flows than it declares, a starting level outside the storage table, a byte-order mark, and a line of over 255 bytes before its comment.
 - An outflow table that begins above the storage table has to begin with no flow.
 - A step that would have gone below the storage table is warned of even if that's by far less than a millimetre. Up to a ten-millionth of a millimetre is put down to rounding.
-- A step is too long if it's over twice the reservoir's response time and moves the level by a millimetre or more. Any level that prints as the largest counts as the peak for that warning, and the member still completes. A last step that's too long, and isn't at the peak, draws no warning of either kind, even if it rises.
-- Swapped tables on a reservoir that starts empty get no warning, since the level never moves by a millimetre.
+- A last step that's too long, and isn't at the peak, draws no warning at all, even if it rises.
 - An item of `--hours` is digits alone, so `012` is 12, and `+12`, `12.0` and `1e1` are refused. Neither list may have blank space in it.
-- The outlook counts the same lines as the peak does, even those after a garbled line or an END line. Their times decide, whatever their order, and are exact however many digits they have.
-- If a member printed several levels with one time, it's above by that time if any of them is higher.
-- An "Earliest" line shows a member's name as its row does, and doesn't mention a warning.
+- A level that comes after a garbled line or an END line still counts, for the peak and for the outlook.
+- An "Earliest" line shows a control character in a name as the member's row does, and doesn't mention a warning.
